@@ -1,6 +1,8 @@
 // Days that several modules' tests use.
-import ./day { Day, MoverId }
+import ./clock
+import ./day { Day, MoverId, TripId }
 import ./day_file
+import ./plan { Leg, Rig }
 import ./roads { PlaceId }
 
 // One trip, with a driver who stays on land.
@@ -48,4 +50,40 @@ pub fn mover(day: Day, name: Str) -> MoverId {
 
 pub fn place(day: Day, name: Str) -> PlaceId {
   PlaceId(day.map.names.find_where(each => each == name) else panic("no such place"))
+}
+
+// `route` is as in "08:00 Base 08:10 Hotel". `aboard` names the vehicle, then the driver, and then
+// the rest.
+pub fn drive(day: Day, route: Str, aboard: Str) -> Leg {
+  words = route.words().list()
+  ids = aboard.words().map(name => mover(day, name))
+  trailer = ids.first_where(id => day.movers[id].role is :trailer(_))
+  Leg {
+    departs: clock.parse(words[0]) else panic("not a time"),
+    from: place(day, words[1]),
+    arrives: clock.parse(words[2]) else panic("not a time"),
+    to: place(day, words[3]),
+    way: :road(Rig { vehicle: ids[0], driver: ids[1], trailer }),
+    aboard: ids,
+  }
+}
+
+// The legs of a good plan for `one_trip`, made by hand.
+pub fn one_trip_legs(day: Day) -> List<Leg> {
+  trip = day.trips[0]
+  [
+    drive(day, "08:30 Base 08:40 Hotel", "Truck Dube Trailer Red Blue Gift"),
+    drive(day, "08:40 Hotel 09:00 Top", "Truck Dube Trailer Red Blue Gift Ann Bo"),
+    Leg {
+      from: trip.from,
+      to: trip.to,
+      departs: 540,
+      arrives: 720,
+      way: :river(TripId(0)),
+      aboard: trip.aboard,
+    },
+    drive(day, "09:00 Top 10:20 Bottom", "Truck Dube Trailer"),
+    drive(day, "12:00 Bottom 13:10 Hotel", "Truck Dube Trailer Red Blue Gift Ann Bo"),
+    drive(day, "13:10 Hotel 13:20 Base", "Truck Dube Trailer Red Blue Gift"),
+  ]
 }

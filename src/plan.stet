@@ -1,0 +1,102 @@
+// What a plan is, and the rules that it has to keep. Nothing here knows how plans are found.
+import ./clock { Minute }
+import ./day { Day, Mover, MoverId, Trip, TripId }
+import ./roads { PlaceId }
+
+// One drive, or one trip on the river.
+pub data Leg {
+  from: PlaceId,
+  to: PlaceId,
+  departs: Minute,
+  arrives: Minute,
+  way: Way,
+  aboard: List<MoverId>,  // All that moves, including the vehicle, its driver and its trailer.
+}
+
+pub type Way = road(Rig) | river(TripId)
+pub data Rig { vehicle: MoverId, driver: MoverId, trailer: MoverId? }
+
+// A day with legs that have passed the check. Only `Plan.checked` can make one.
+pub type Plan { pub readonly day: Day, pub readonly legs: List<Leg> }
+
+// Each case holds a position in the legs, the trips or the movers.
+pub type BrokenRule =
+  | unqualified_driver(Int)
+  | overloaded(Int)
+  | too_quick(Int)
+  | not_the_trip(Int)
+  | trip_left_out(Int)
+  | broken_trail(Int)
+
+// Each mover's legs have to be listed in the order that it takes them.
+pub fn Plan.checked(take day: Day, take legs: List<Leg>) -> Plan {
+  for at, leg in legs {
+    match leg.way {
+      :road(rig) => {
+        if not has_qualified_driver(day, leg, rig) { fail BrokenRule.unqualified_driver(at) }
+        if not has_room(day, leg, rig) { fail BrokenRule.overloaded(at) }
+        if not has_time(day, leg) { fail BrokenRule.too_quick(at) }
+      }
+      :river(trip) => if not is_trip(leg, day.trips[trip]) { fail BrokenRule.not_the_trip(at) }
+    }
+  }
+
+  for id: TripId, _ in day.trips {
+    if not legs.any(leg => leg.way == :river(id)) { fail BrokenRule.trip_left_out(Int(id)) }
+  }
+
+  for id: MoverId, mover in day.movers {
+    if not is_unbroken(mover, trail(legs, id)) { fail BrokenRule.broken_trail(Int(id)) }
+  }
+
+  Plan { day, legs }
+}
+
+// Returns the legs that one mover is on.
+pub fn trail(legs: [Leg], mover: MoverId) -> List<Leg> { legs.filter(leg => leg.aboard.has(mover)) }
+
+fn has_qualified_driver(day: Day, leg: Leg, rig: Rig) -> Bool {
+  :staff(licenses) = day.movers[rig.driver].role else return false
+  leg.aboard.has(rig.driver)
+    and leg.aboard.has(rig.vehicle)
+    and licenses.has(rig.vehicle)
+    and leg.aboard.all(id => match day.movers[id].role {
+      :vehicle(_) => id == rig.vehicle
+      :trailer(_) => rig.trailer == id and licenses.has(id)
+      :guest | :staff(_) | :raft => true
+    })
+}
+
+fn has_room(day: Day, leg: Leg, rig: Rig) -> Bool {
+  :vehicle(vehicle) = day.movers[rig.vehicle].role else return false
+  var spaces = Int(vehicle.raft_spaces)
+  if rig.trailer is some(trailer) {
+    :trailer(trailer_spaces) = day.movers[trailer].role else return false
+    if not (leg.aboard.has(trailer) and vehicle.tows.has(trailer)) { return false }
+    spaces += trailer_spaces
+  }
+
+  leg.aboard.count(id => day.movers[id].is_person()) <= vehicle.seats
+    and leg.aboard.count(id => day.movers[id].role is :raft) <= spaces
+}
+
+fn has_time(day: Day, leg: Leg) -> Bool {
+  day.map.minutes(leg.from, leg.to) is some(minutes)
+    and leg.departs < leg.arrives
+    and leg.arrives - leg.departs >= minutes
+}
+
+fn is_trip(leg: Leg, trip: Trip) -> Bool {
+  (leg.from, leg.to, leg.departs, leg.arrives) == (trip.from, trip.to, trip.launches, trip.lands)
+    and leg.aboard == trip.aboard
+}
+
+fn is_unbroken(mover: Mover, legs: [Leg]) -> Bool {
+  var place = mover.start, time = mover.earliest
+  for leg in legs {
+    if leg.from != place or leg.departs < time { return false }
+    (place, time) = (leg.to, leg.arrives)
+  }
+
+  place == mover.overnight and time <= mover.latest
+}

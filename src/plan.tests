@@ -1,0 +1,73 @@
+import ./samples { drive, load, one_trip, one_trip_legs }
+
+// Checks the good plan against a day in which `before` has become `after`.
+fn check_other_day(before: Str, after: Str) {
+  day = load(one_trip, [(before, after)])
+  _ = Plan.checked(day, one_trip_legs(day))
+}
+
+// Checks the good plan with another drive in place of one of its own.
+fn check_other_drive(at: Int, route: Str, aboard: Str) {
+  day = load(one_trip, [
+    (`"vehicles": [`, `"vehicles": [{"name": "Van", "seats": 9, "start": "Base"}, `),
+  ])
+  var legs = one_trip_legs(day)
+  legs[at] = drive(day, route, aboard)
+  _ = Plan.checked(day, legs)
+}
+
+test "a plan that fills every seat and space, with no minute to spare, passes" {
+  expect check_other_day(`"06:00", "ends": "20:00"`, `"08:30", "ends": "13:20"`) succeeds
+}
+
+test "the driver has to be aboard, and licensed for the vehicle and the trailer" {
+  expect check_other_day(`"drives": ["Truck"], `, "") fails :unqualified_driver(0)
+  expect check_other_day(`["Truck"], "tows": ["Trailer"]`, `["Truck"]`) fails :unqualified_driver(0)
+  expect check_other_drive(1, "08:40 Hotel 09:00 Top", "Truck Ann Dube") fails :unqualified_driver(
+    1
+  )
+  expect check_other_drive(3, "09:00 Top 10:20 Bottom", "Truck Dube Van") fails :unqualified_driver(
+    3
+  )
+
+  day = load(one_trip)
+  var legs = one_trip_legs(day)
+  legs[3].aboard.remove(1)
+  expect Plan.checked(day, legs) fails :unqualified_driver(3)
+}
+
+test "seats and spaces can't be exceeded, and a trailer needs a vehicle that tows it" {
+  expect check_other_day(`"seats": 4`, `"seats": 3`) fails :overloaded(1)
+  expect check_other_day(`"raft_spaces": 2`, `"raft_spaces": 1`) fails :overloaded(0)
+  expect check_other_day(`4, "tows": ["Trailer"]`, "4") fails :overloaded(0)
+  expect check_other_drive(0, "08:30 Base 08:40 Hotel", "Truck Dube Red") fails :overloaded(0)
+}
+
+test "a drive needs a road, and the time that it takes" {
+  expect check_other_day(`"minutes": 20`, `"minutes": 21`) fails :too_quick(1)
+  expect check_other_drive(3, "09:00 Top 11:00 Middle", "Truck Dube") fails :too_quick(3)
+}
+
+test "each trip runs as it's stated" {
+  expect check_other_day("09:00", "09:01") fails :not_the_trip(2)
+
+  day = load(one_trip)
+  var legs = one_trip_legs(day)
+  legs.remove(2)
+  expect Plan.checked(day, legs) fails :trip_left_out(0)
+}
+
+test "a trail can't jump, overlap, run outside its hours or end in the wrong place" {
+  // The movers are the trailer, the van, the truck and so on.
+  expect check_other_drive(3, "09:00 Top 10:20 Bottom", "Truck Dube") fails :broken_trail(0)
+  expect check_other_drive(3, "09:00 Base 10:20 Bottom", "Truck Dube Trailer") fails :broken_trail(
+    0
+  )
+  expect check_other_drive(3, "08:59 Top 10:20 Bottom", "Truck Dube Trailer") fails :broken_trail(0)
+  expect check_other_day("06:00", "08:31") fails :broken_trail(0)
+  expect check_other_day("20:00", "13:19") fails :broken_trail(0)
+  expect check_other_day(
+    `"start": "Hotel"`,
+    `"start": "Hotel", "overnight": "Base"`,
+  ) fails :broken_trail(6)
+}
