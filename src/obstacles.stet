@@ -1,0 +1,66 @@
+// Finds plain reasons why a day can't work, however the vehicles are used. A day that has none may
+// still be impossible, but everyone in it has time to get from each appointment to the next.
+import ./clock { Minute }
+import ./day { Day, Mover, MoverId }
+import ./fleet { Outfit }
+import ./roads { PlaceId }
+
+// Returns at most one sentence for each mover.
+pub fn find(day: Day) -> List<Text> {
+  outfits = fleet.outfits(day)
+  var found = List<Text>()
+  for id: MoverId, _ in day.movers {
+    if first_obstacle(day, outfits, id) is some(sentence) { found.push(sentence) }
+  }
+
+  found
+}
+
+// A journey by road that a mover can't avoid. If it's already in the right place, from equals to.
+data Transfer { from: PlaceId, free_at: Minute, to: PlaceId, due_at: Minute, purpose: Text }
+
+fn transfers(day: Day, id: MoverId) -> List<Transfer> {
+  mover = day.movers[id]
+  var found = List<Transfer>(), from = mover.start, free_at = mover.earliest
+  for trip in day.trips.filter(each => each.aboard.has(id)).sorted_by(each => each.launches) {
+    found.push(Transfer { from, free_at, to: trip.from, due_at: trip.launches, purpose: trip.name })
+    (from, free_at) = (trip.to, trip.lands)
+  }
+
+  found
+    + [Transfer { from, free_at, to: mover.overnight, due_at: mover.latest, purpose: "the night" }]
+}
+
+fn first_obstacle(day: Day, outfits: [Outfit], id: MoverId) -> Text? {
+  mover = day.movers[id]
+  for transfer in transfers(day, id) {
+    reason = obstacle(day, outfits, id, transfer) else continue
+    return "{mover.name} must be at {day.place_name(transfer.to)} by {clock.format(transfer.due_at)} for {transfer.purpose}, but {reason}."
+  }
+
+  none
+}
+
+fn obstacle(day: Day, outfits: [Outfit], id: MoverId, transfer: Transfer) -> Text? {
+  (from, free_at) = (day.place_name(transfer.from), clock.format(transfer.free_at))
+  if transfer.free_at > transfer.due_at { return "isn't free until {free_at}" }
+  if transfer.from == transfer.to { return none }
+
+  minutes =
+    day.map.minutes(transfer.from, transfer.to) else return "no road leads there from {from}"
+  if transfer.free_at + minutes > transfer.due_at {
+    return "can't leave {from} until {free_at}, and the drive takes {minutes} min"
+  }
+
+  if outfits.any(outfit => outfit.can_carry(day, id)) { return none }
+  lack_of_transport(day.movers[id])
+}
+
+fn lack_of_transport(mover: Mover) -> Text {
+  match mover.role {
+    :guest | :staff(_) => "no vehicle with a driver has a seat to spare"
+    :raft => "no vehicle with a driver can carry a raft"
+    :vehicle(_) => "nobody may drive it"
+    :trailer(_) => "no vehicle with a driver may tow it"
+  }
+}
