@@ -2,6 +2,7 @@
 import ./clock
 import ./day { Day, MoverId, TripId }
 import ./day_file
+import ./draft { Draft, Move }
 import ./plan { Leg, Rig }
 import ./roads { PlaceId }
 
@@ -86,4 +87,16 @@ pub fn one_trip_legs(day: Day) -> List<Leg> {
     drive(day, "12:00 Bottom 13:10 Hotel", "Truck Dube Trailer Red Blue Gift Ann Bo"),
     drive(day, "13:10 Hotel 13:20 Base", "Truck Dube Trailer Red Blue Gift"),
   ]
+}
+
+pub fn draft_of(legs: [Leg]) -> Draft {
+  Draft {
+    moves: legs.map(leg => Move {
+      from: leg.from,
+      to: leg.to,
+      minutes: leg.arrives - leg.departs,
+      way: leg.way,
+      aboard: leg.aboard,
+    }),
+  }
 }

@@ -1,0 +1,44 @@
+// A day, along with the facts about it that the search looks up all the time.
+import ./day { Day, MoverId }
+import ./fleet { Outfit }
+import ./roads { PlaceId }
+import ./window { Window }
+
+// The search treats a missing road as one that takes longer than the whole day.
+const no_road = 2 * 24 * 60
+
+pub data Problem {
+  day: Day,
+  outfits: List<Outfit>,
+  hours: SideTable<MoverId, Window>,  // When each mover leaves its start and ends its day.
+}
+
+pub fn Problem.new(take day: Day) -> Problem {
+  var hours = SideTable<MoverId, Window>.new()
+  for id: MoverId, _ in day.movers { hours.push(hours_of(day, id)) }
+  Problem { outfits: fleet.outfits(day), hours, day }
+}
+
+pub fn Problem.minutes(self, from: PlaceId, to: PlaceId) -> Int {
+  @day.map.minutes(from, to) else no_road
+}
+
+// A guest would like to be driven straight to their first trip, and straight home from their last.
+fn hours_of(day: Day, id: MoverId) -> Window {
+  mover = day.movers[id]
+  var hours = Window.between(mover.earliest, mover.latest)
+  if mover.role is not :guest { return hours }
+
+  trips = day.trips.filter(trip => trip.aboard.has(id))
+  if trips.min_by(trip => trip.launches) is some(first)
+      and day.map.minutes(mover.start, first.from) is some(minutes) {
+    hours.wanted_from = first.launches - minutes
+  }
+
+  if trips.max_by(trip => trip.lands) is some(last)
+      and day.map.minutes(last.to, mover.overnight) is some(minutes) {
+    hours.wanted_by = last.lands + minutes
+  }
+
+  hours
+}

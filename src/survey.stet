@@ -1,0 +1,151 @@
+// Works out what follows from a draft's order: where each mover is between its moves, where its
+// trail has a gap, and when each move can leave.
+import ./day { MoverId }
+import ./draft { Draft, Move }
+import ./problem { Problem }
+import ./roads { PlaceId }
+import ./window { Window }
+
+// The time that a mover has between two of its moves, which are given by their positions. It's a
+// *gap* if the first leaves the mover at one place and the second needs it at another. Time is
+// kept free for a direct drive across each gap.
+pub data Stay {
+  mover: MoverId,
+  after: Int,   // This is -1 at the start of the day,
+  before: Int,  // and this is the number of moves at its end.
+  from: PlaceId,
+  to: PlaceId,
+}
+
+// Move `later` leaves at least `minutes` after move `earlier` does.
+pub data Link { earlier: Int, later: Int, minutes: Int }
+
+pub type Survey {
+  pub readonly stays: SideTable<MoverId, List<Stay>>,  // In order. Each mover has at least one.
+  pub readonly gaps: List<Stay> = [],
+  pub readonly links: List<Link> = [],         // In order of `later`.
+  pub readonly departures: List<Window> = [],  // One for each move.
+}
+
+pub fn Survey.new(problem: Problem, draft: Draft) -> Survey {
+  var survey = Survey { stays: SideTable.filled(problem.day.movers, List<Stay>()) }
+  survey.update(problem, draft)
+  survey
+}
+
+// Surveys another draft of the same problem, and reuses this one's memory.
+pub fn Survey.update(edit self, problem: Problem, draft: Draft) {
+  @follow_trails(problem, draft.moves)
+  @find_departures(problem, draft.moves)
+}
+
+// Says whether there's time for every move, and for a drive across every gap.
+pub fn Survey.is_on_time(self) -> Bool { @departures.all(window => window.is_open()) }
+
+// Returns the stay that a mover is in just before move `position`.
+pub fn Survey.stay_at(self, mover: MoverId, position: Int) -> Stay {
+  @stays[mover].first_where(stay => position <= stay.before) else panic("a stay ends the day")
+}
+
+// Returns the window from when a stay can begin to when it has to end.
+pub fn Survey.free_time(self, problem: Problem, draft: Draft, stay: Stay) -> Window {
+  hours = problem.hours[stay.mover]
+  opening = if stay.after < 0 {
+    hours
+  } else {
+    @departures[stay.after].narrowed(draft.moves[stay.after].minutes, 0)
+  }
+
+  closing = if stay.before == draft.moves.size { hours } else { @departures[stay.before] }
+  Window.spanning(opening, closing)
+}
+
+fn Survey.follow_trails(edit self, problem: Problem, moves: [Move]) {
+  @gaps.clear()
+  @links.clear()
+  for id: MoverId, mover in problem.day.movers {
+    @stays[id].clear()
+    @stays[id].push(Stay {
+      mover: id,
+      after: -1,
+      before: moves.size,
+      from: mover.start,
+      to: mover.overnight,
+    })
+  }
+
+  for position, move in moves {
+    for id in move.aboard {
+      edit stays = @stays[id]
+      open = stays[stays.size - 1]
+      stays[stays.size - 1] = Stay { ..open, before: position, to: move.from }
+      stays.push(Stay { ..open, after: position, from: move.to })
+
+      // Those who travel together share a link.
+      if open.after < 0
+          or (@links.last() is some(link)
+            and link.earlier == open.after
+            and link.later == position) {
+        continue
+      }
+
+      minutes = moves[open.after].minutes + problem.minutes(open.from, move.from)
+      @links.push(Link { earlier: open.after, later: position, minutes })
+    }
+  }
+
+  for stays in @stays.items {
+    for stay in stays {
+      if stay.from != stay.to { @gaps.push(stay) }
+    }
+  }
+}
+
+fn Survey.find_departures(edit self, problem: Problem, moves: [Move]) {
+  @departures.clear()
+  for move in moves {
+    @departures.push(match move.way {
+      :river(id) => Window.between(problem.day.trips[id].launches, problem.day.trips[id].launches)
+      :road(_) => Window.between(0, 24 * 60)
+    })
+  }
+
+  for id: MoverId, _ in problem.day.movers {
+    stays = @stays[id]
+    if stays.size == 1 { continue }
+    (first, last) = (stays[0], stays[stays.size - 1])
+    hours = problem.hours[id].narrowed(
+      problem.minutes(first.from, first.to),
+      moves[last.after].minutes + problem.minutes(last.from, last.to),
+    )
+
+    postpone(edit @departures[first.before], moves[first.before], hours)
+    hasten(edit @departures[last.after], moves[last.after], hours)
+  }
+
+  for link in @links {
+    bound = @departures[link.earlier].narrowed(link.minutes, 0)
+    postpone(edit @departures[link.later], moves[link.later], bound)
+  }
+
+  for link in reverse @links {
+    bound = @departures[link.later].narrowed(0, link.minutes)
+    hasten(edit @departures[link.earlier], moves[link.earlier], bound)
+  }
+}
+
+// These two narrow one end of a move's window. A trip leaves on time whatever the guests would
+// like, so their wishes stop there.
+fn postpone(edit departure: Window, move: Move, bound: Window) {
+  departure.earliest = max(departure.earliest, bound.earliest)
+  if move.way is :road(_) {
+    departure.wanted_from = max(departure.wanted_from, bound.wanted_from)
+  }
+}
+
+fn hasten(edit departure: Window, move: Move, bound: Window) {
+  departure.latest = min(departure.latest, bound.latest)
+  if move.way is :road(_) {
+    departure.wanted_by = min(departure.wanted_by, bound.wanted_by)
+  }
+}
