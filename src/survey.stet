@@ -47,6 +47,12 @@ pub fn Survey.stay_at(self, mover: MoverId, position: Int) -> Stay {
   @stays[mover].first_where(stay => position <= stay.before) else panic("a stay ends the day")
 }
 
+// Returns their positions, or none for a mover that has no moves.
+pub fn Survey.first_and_last_moves(self, mover: MoverId) -> (Int, Int)? {
+  stays = @stays[mover]
+  if stays.size == 1 { none } else { (stays[0].before, stays[stays.size - 1].after) }
+}
+
 // Returns the window from when a stay can begin to when it has to end.
 pub fn Survey.free_time(self, problem: Problem, draft: Draft, stay: Stay) -> Window {
   hours = problem.hours[stay.mover]
