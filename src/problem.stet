@@ -1,6 +1,7 @@
 // A day, along with the facts about it that the search looks up all the time.
 import ./day { Day, MoverId }
 import ./fleet { Outfit }
+import ./plan { Rig }
 import ./roads { PlaceId }
 import ./window { Window }
 
@@ -21,6 +22,11 @@ pub fn Problem.new(take day: Day) -> Problem {
 
 pub fn Problem.minutes(self, from: PlaceId, to: PlaceId) -> Int {
   @day.map.minutes(from, to) else no_road
+}
+
+pub fn Problem.outfit_of(self, rig: Rig) -> read Outfit {
+  @outfits.first_where(outfit => outfit.vehicle == rig.vehicle and outfit.trailer == rig.trailer)
+    else panic("every drive is made with one of the outfits")
 }
 
 // A guest would like to be driven straight to their first trip, and straight home from their last.

@@ -100,3 +100,31 @@ pub fn draft_of(legs: [Leg]) -> Draft {
     }),
   }
 }
+
+// Both drivers guide the trip, so a truck has to be waiting for them at the bottom.
+pub const all_afloat = `
+  {
+    "starts": "06:00", "ends": "18:00",
+    "landings": ["Top", "Bottom"], "places": ["Base"],
+    "roads": [
+      {"from": "Base", "to": "Top", "minutes": 20},
+      {"from": "Base", "to": "Bottom", "minutes": 40}
+    ],
+    "trailers": [
+      {"name": "Flatbed", "raft_spaces": 2, "start": "Base"},
+      {"name": "Cage", "raft_spaces": 2, "start": "Base"}
+    ],
+    "vehicles": [
+      {"name": "Truck", "seats": 5, "tows": ["Flatbed"], "start": "Base"},
+      {"name": "Van", "seats": 5, "tows": ["Cage"], "start": "Base"}
+    ],
+    "rafts": [{"names": ["Red", "Blue"], "start": "Base"}],
+    "staff": [
+      {"name": "Dube", "drives": ["Truck"], "tows": ["Flatbed"], "start": "Base"},
+      {"name": "Gift", "drives": ["Van"], "tows": ["Cage"], "start": "Base"}
+    ],
+    "guests": [{"names": ["Ann", "Bo", "Cy"], "start": "Base"}],
+    "trips": [{"name": "Morning", "from": "Top", "to": "Bottom", "launches": "09:00",
+      "lands": "12:00", "people": ["Dube", "Gift", "Ann", "Bo", "Cy"], "rafts": ["Red", "Blue"]}]
+  }
+  `

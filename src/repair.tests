@@ -1,0 +1,29 @@
+import ./plan { Plan }
+import ./samples { all_afloat, load, one_trip }
+
+// Repairs the bare trips with each of several seeds, and counts the runs that close every gap.
+fn finished_runs(source: Str, runs: Int) -> Int {
+  problem = Problem(load(source))
+  var finished = 0
+  for seed in 0..runs {
+    var draft = Draft(problem), rng = random.new(seed)
+    var survey = Survey(problem, draft)
+    close_gaps(problem, edit draft, edit survey, edit rng)
+
+    // Even an unfinished draft breaks no rule but the one on trails.
+    expect survey.is_on_time()
+    outcome = (Plan.checked(problem.day, timetable.legs(problem, draft)).legs.size
+        > 0) catch :broken_trail(_) {
+      false
+    }
+
+    expect outcome == survey.gaps.is_empty()
+    finished += Int(outcome)
+  }
+
+  finished
+}
+
+test "an easy day is usually finished in one run" { expect finished_runs(one_trip, 100) >= 50 }
+
+test "some runs find a shuttle" { expect finished_runs(all_afloat, 300) >= 5 }
