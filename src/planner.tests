@@ -1,0 +1,48 @@
+import ./clock
+import ./plan { trail }
+import ./samples { all_afloat, load, mover, one_trip, place }
+
+// Returns when someone is picked up and when they're dropped off.
+fn time_out(plan: Plan, name: Str) -> Text {
+  legs = trail(plan.legs, mover(plan.day, name))
+  "{clock.format(legs[0].departs)}-{clock.format(legs[legs.size - 1].arrives)}"
+}
+
+fn driving_minutes(plan: Plan) -> Int {
+  plan.legs.filter(leg => leg.way is :road(_)).sum(leg => leg.arrives - leg.departs)
+}
+
+test "one truck fetches the guests, drives round and brings everyone home" {
+  plan = plan_day(load(one_trip), 300)
+  expect time_out(plan, "Ann") == "08:40-13:10"
+  expect driving_minutes(plan) == 10 + 20 + 80 + 70 + 10
+}
+
+test "when every driver is on the river, a truck is left at the finish" {
+  plan = plan_day(load(all_afloat), 1000)
+  expect time_out(plan, "Ann") == "08:40-12:40"
+
+  bottom = place(plan.day, "Bottom")
+  expect ["Truck", "Van"].any(name => {
+    legs = trail(plan.legs, mover(plan.day, name))
+    legs.any(leg => leg.from == bottom and leg.departs == 720)
+      and not legs.any(leg => 540 <= leg.departs < 720)
+  })
+}
+
+test "a small trailer goes twice, and the guests don't wait for that" {
+  plan = plan_day(load(one_trip, [(`"raft_spaces": 2`, `"raft_spaces": 1`)]), 1000)
+  expect time_out(plan, "Ann") == "08:40-13:10"
+}
+
+test "a day with nothing to move needs no drives" {
+  expect plan_day(load(`{"landings": [], "roads": [], "trips": []}`), 10).legs.is_empty()
+}
+
+test "an impossible day is explained" {
+  expect plan_day(load(one_trip, [("06:00", "08:31")]), 10) fails :impossible(_)
+
+  // The only driver is on the river, so the truck stays at the top.
+  afloat = load(one_trip, [(`["Gift", "Ann"`, `["Dube", "Gift", "Ann"`)])
+  expect plan_day(afloat, 100) fails :not_found(_)
+}

@@ -1,0 +1,57 @@
+// Looks for a good draft by ruining and repairing one over and over. It first works to close every
+// gap, and then to lower the cost, by simulated annealing.
+import random { Rng }
+import ./day { MoverId }
+import ./draft { Draft }
+import ./problem { Problem }
+import ./repair
+import ./ruin
+import ./survey { Stay, Survey }
+import ./timetable
+
+pub data Outcome { draft: Draft, gaps: List<Stay>, cost: Int }
+
+pub fn Outcome.rank(self) -> (Int, Int) { (@gaps.size, @cost) }
+
+// How much worse a draft may be and still be kept, at the first round and at the last.
+const first_temperature = 2000.0
+const last_temperature = 50.0
+
+// Returns the best draft that it saw. The day must have no obstacles.
+pub fn search(problem: Problem, rounds: Int, edit rng: Rng) -> Outcome {
+  start = Draft(problem)
+  var survey = Survey(problem, start)
+  var current = outcome_of(problem, start, survey), best = copy current
+
+  // A mover's gaps weigh more the longer that they last, until the search gives up something else.
+  var weights = SideTable<MoverId, Int>.filled(problem.day.movers, 1)
+  for round in 0..rounds {
+    var draft = copy current.draft
+    survey.update(problem, draft)
+    ruin.ruin(problem, edit draft, edit survey, edit rng)
+    repair.close_gaps(problem, edit draft, edit survey, edit rng)
+
+    for gap in current.gaps { weights[gap.mover] += 1 }
+    new_weight = survey.gaps.sum(gap => weights[gap.mover])
+    old_weight = current.gaps.sum(gap => weights[gap.mover])
+    if new_weight > old_weight { continue }
+
+    candidate = outcome_of(problem, draft, survey)
+    if candidate.rank() < best.rank() { best = candidate }
+    if new_weight < old_weight
+        or is_worth_keeping(candidate.cost - current.cost, F64(round) / F64(rounds), edit rng) {
+      current = candidate
+    }
+  }
+
+  best
+}
+
+fn outcome_of(problem: Problem, take draft: Draft, survey: Survey) -> Outcome {
+  Outcome { cost: timetable.cost(problem, draft, survey), gaps: survey.gaps, draft }
+}
+
+fn is_worth_keeping(extra_cost: Int, progress: F64, edit rng: Rng) -> Bool {
+  temperature = first_temperature * (last_temperature / first_temperature).pow(progress)
+  F64(extra_cost) <= -temperature * (1.0 - rng.float()).ln()
+}
