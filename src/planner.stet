@@ -17,6 +17,9 @@ pub type NoPlan =
 // The number is fixed, so that a day gets the same plan on any machine.
 const searches = 4
 
+// A busier day has more parts to get right.
+pub fn rounds_for(day: Day, effort: u32) -> Int { Int(effort) * 300 * (day.trips.size + 1) }
+
 // Each search takes `rounds` rounds.
 pub fn plan_day(take day: Day, rounds: Int) -> Plan {
   found = obstacles.find(day)
