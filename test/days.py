@@ -1,0 +1,115 @@
+"""Makes up days for the scripts in this folder."""
+import random
+
+from replay import road_times
+
+
+def clock(minutes):
+    return f"{minutes // 60:02}:{minutes % 60:02}"
+
+
+def river_map(rng, landings, hotels):
+    """A town, and a road along the gorge with a track down to each landing."""
+    day = {
+        "landings": [f"Rapid {n}" for n in range(landings)],
+        "places": ["Base"] + [f"Hotel {n}" for n in range(hotels)],
+        "roads": [{"from": "Base", "to": "Rapid 0", "minutes": rng.randint(10, 25)}],
+    }
+    for n in range(1, landings):
+        day["roads"].append({"from": f"Rapid {n - 1}", "to": f"Rapid {n}", "minutes": rng.randint(15, 30)})
+        day["roads"].append({"from": "Base", "to": f"Rapid {n}", "minutes": rng.randint(20, 30) + 10 * n})
+    for n, hotel in enumerate(day["places"][1:]):
+        for other in {"Base", rng.choice(day["places"][: n + 1] + ["Rapid 0"])}:
+            day["roads"].append({"from": hotel, "to": other, "minutes": rng.randint(5, 15)})
+    day["roads"].sort(key=lambda road: (road["from"], road["to"]))
+    return day
+
+
+def ordinary_day(seed, trips):
+    """Everything sleeps at the base. For every two trips there are two trucks and one driver who
+    stays on land, and half of the guides can drive."""
+    rng = random.Random(seed)
+    day = river_map(rng, landings=5, hotels=4)
+    trucks = [f"Truck {n}" for n in range(trips + 1)]
+    trailers = [f"Trailer {n}" for n in range(trips // 2 + 1)]
+
+    def member(name, can_drive):
+        return {"name": name, "start": "Base", "drives": trucks * can_drive, "tows": trailers * can_drive}
+
+    day.update(
+        starts="05:00", ends="21:00", rafts=[], guests=[], trips=[],
+        trailers=[{"name": name, "raft_spaces": 4, "start": "Base"} for name in trailers],
+        vehicles=[{"name": name, "seats": rng.choice([9, 14, 22]), "tows": trailers, "start": "Base"} for name in trucks],
+        staff=[member(f"Driver {n}", True) for n in range(trips // 2)],
+    )
+    for trip in range(trips):
+        people, rafts = [], [f"Raft {trip}.{n}" for n in range(rng.randint(1, 3))]
+        day["rafts"].append({"names": rafts, "start": "Base"})
+        for n in range(len(rafts)):
+            day["staff"].append(member(f"Guide {trip}.{n}", n % 2 == 0))
+            party = [f"Guest {trip}.{n}.{seat}" for seat in range(rng.randint(3, 7))]
+            day["guests"].append({"names": party, "start": rng.choice(day["places"][1:])})
+            people += [f"Guide {trip}.{n}"] + party
+        start, end = sorted(rng.sample(range(5), 2))
+        launch = rng.randrange(8 * 60, 12 * 60, 15)
+        day["trips"].append({
+            "name": f"Trip {trip}", "from": f"Rapid {start}", "to": f"Rapid {end}", "people": people,
+            "rafts": rafts, "launches": clock(launch), "lands": clock(launch + 60 + 60 * (end - start)),
+        })
+    return day
+
+
+def planted_day(seed, size):
+    """Plays out a random day within the rules, and then asks for its trips and for the places where
+    everything ended up. So there is a plan, though the day may be a strange one."""
+    rng = random.Random(seed)
+    day = river_map(rng, landings=3, hotels=1)
+    places, times = day["landings"] + day["places"], road_times(day)
+
+    def make(kind, count, fields):
+        return [{"name": f"{kind} {n}", "start": rng.choice(["Base", "Base", "Rapid 0"]), **fields()} for n in range(count)]
+
+    def some(entries):
+        return [entry["name"] for entry in entries if rng.random() < 0.7]
+
+    trailers = make("Trailer", size - 1, lambda: {"raft_spaces": rng.randint(1, 3)})
+    trucks = make("Truck", size, lambda: {"seats": rng.randint(2, 7), "raft_spaces": rng.randint(0, 1), "tows": some(trailers)})
+    staff = make("Guide", size + 1, lambda: {"drives": some(trucks), "tows": some(trailers)})
+    rafts, guests = make("Raft", size + 1, dict), make("Guest", 3 * size, dict)
+    movers = trailers + trucks + staff + rafts + guests
+    for mover in movers:
+        mover.update(overnight=mover["start"], free=6 * 60)
+
+    def move(group, to, arrives):
+        for mover in group:
+            mover.update(overnight=to, free=arrives)
+
+    day["trips"] = []
+    for now in range(6 * 60, 14 * 60, 5):
+        here = rng.choice(places)
+
+        def waiting(entries):
+            found = [entry for entry in entries if entry["overnight"] == here and entry["free"] <= now]
+            return rng.sample(found, len(found))
+
+        if here in day["landings"][:-1] and now >= 7 * 60 and waiting(rafts) and waiting(staff):
+            boats, people = waiting(rafts)[:1], waiting(staff)[:1] + waiting(guests)[:4]
+            to, lands = rng.choice(day["landings"][places.index(here) + 1:]), now + rng.randint(60, 150)
+            day["trips"].append({
+                "name": f"Trip {now}", "from": here, "to": to, "launches": clock(now), "lands": clock(lands),
+                "people": [person["name"] for person in people], "rafts": [boats[0]["name"]],
+            })
+            move(boats + people, to, lands)
+            continue
+        for truck in waiting(trucks)[:1]:
+            for driver in [each for each in waiting(staff) if truck["name"] in each["drives"]][:1]:
+                towed = [each for each in waiting(trailers) if each["name"] in set(truck["tows"]) & set(driver["tows"])][:1]
+                riders = [each for each in waiting(staff + guests) if each is not driver][: truck["seats"] - 1]
+                load = waiting(rafts)[: sum(each["raft_spaces"] for each in [truck] + towed)]
+                to = rng.choice([place for place in places if place != here])
+                move([truck, driver] + towed + riders + load, to, now + times[here, to])
+
+    day.update(starts="06:00", ends=clock(max(mover.pop("free") for mover in movers)))
+    for each in rafts + guests:
+        each["names"] = [each.pop("name")]
+    return day | {"trailers": trailers, "vehicles": trucks, "staff": staff, "rafts": rafts, "guests": guests}

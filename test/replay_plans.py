@@ -1,0 +1,30 @@
+#!/usr/bin/env python3
+"""Plans many days with the built program, $PROGRAM, and replays each plan as it's printed."""
+import json
+import os
+import pathlib
+import subprocess
+import sys
+
+sys.dont_write_bytecode = True
+import days
+import replay
+
+
+def plan(label, day, effort):
+    command = [os.environ["PROGRAM"], "-", "--effort", str(effort)]
+    result = subprocess.run(command, input=json.dumps(day), text=True, capture_output=True)
+    assert result.returncode == 0, f"{label}: {result.stderr}"
+    return replay.check(day, result.stdout)
+
+
+for path in sorted((pathlib.Path(__file__).parent.parent / "examples").glob("*.json")):
+    waits = plan(path.name, json.loads(path.read_text()), effort=2)
+    assert max(waits.values()) <= 15, f"{path.name}: {waits}"
+
+for size, count in [(2, 40), (3, 20), (5, 4)]:
+    for seed in range(count):
+        plan(f"planted day {seed} of size {size}", days.planted_day(seed, size), effort=1)
+
+for trips in [2, 4, 8]:
+    plan(f"an ordinary day of {trips} trips", days.ordinary_day(0, trips), effort=1)
