@@ -12,22 +12,33 @@ import ./survey { Stay, Survey }
 import ./timetable
 import ./window { Window }
 
-// Works until no gap can be closed, or until it seems to be going round in circles. The survey has
-// to be the draft's, and still is afterward.
-pub fn close_gaps(problem: Problem, edit draft: Draft, edit survey: Survey, edit rng: Rng) {
+// Works until no gap can be closed, or until it seems to be going round in circles. With
+// `max_moves`, only a finished draft of that size is of use, so it stops as soon as it can't get
+// one. The survey has to be the draft's, and still is afterward.
+pub fn close_gaps(
+  problem: Problem,
+  edit draft: Draft,
+  edit survey: Survey,
+  edit rng: Rng,
+  max_moves: Int? = none,
+) {
   taste = Taste.random(edit rng)
-  var stuck = List<MoverId>()
+  var stuck = List<MoverId>(), placed = List<MoverId>()
   for _ in 0..10 + 3 * survey.gaps.size {
     gap = next_gap(problem, survey, stuck, taste, edit rng) else return
     party = party_of(problem, draft, survey, gap)
-    var chooser = Chooser { problem, draft, survey, taste, gap, party_size: party.size }
+    var chooser = Chooser { problem, draft, survey, taste, placed, gap, party_size: party.size }
     chooser.consider_joining(edit rng)
     chooser.consider_new_drives(edit rng)
     choice = chooser.best else {
+      if max_moves is not none { return }
       stuck.extend(party)
       continue
     }
 
+    if choice.is_new and max_moves is some(limit) and draft.moves.size >= limit { return }
+
+    if gap.mover == choice.rig.vehicle { placed.push_unique(gap.mover) }
     apply(edit draft, choice, party)
     survey.update(problem, draft)
   }
@@ -41,6 +52,7 @@ data Taste {
   trailer_gap: Int,
   load_gap: Int,
   strain: Int,
+  undoing: Int,  // What it costs to take a vehicle away from where it was just placed.
   noise: Int,
   disorder: Int,  // How far gaps may be taken out of their usual order.
 }
@@ -48,13 +60,14 @@ data Taste {
 fn Taste.random(edit rng: Rng) -> Taste {
   Taste {
     per_gap: rng.between(5, 40),
-    staff_gap: rng.between(3, 14),
+    staff_gap: rng.between(1, 10),
     vehicle_gap: rng.between(6, 14),
     trailer_gap: rng.between(2, 10),
     load_gap: rng.between(8, 24),
-    strain: timetable.guest_minute * rng.between(0, 4),
-    noise: 1 << rng.between(3, 10),
-    disorder: rng.between(1, 40),
+    strain: rng.between(0, 3 * timetable.guest_minute),
+    undoing: rng.between(0, 2000),
+    noise: 1 << rng.between(1, 7),
+    disorder: rng.between(5, 60),
   }
 }
 
@@ -151,6 +164,7 @@ type Chooser {
   draft: read Draft,
   survey: read Survey,
   taste: Taste,
+  placed: [MoverId],  // The vehicles that this run has driven to where they're needed.
   gap: Stay,
   party_size: Int,
   best: Choice? = none,
@@ -188,7 +202,7 @@ fn Chooser.brings_closer(self, move: Move) -> Bool {
       < @problem.minutes(@gap.from, @gap.to)
 }
 
-const positions_tried = 6
+const positions_tried = 10
 
 fn Chooser.consider_new_drives(edit self, edit rng: Rng) {
   // Now and then the drive covers just part of the gap, so that a load can change vehicles.
@@ -264,6 +278,9 @@ fn Chooser.offer(self, id: MoverId, slot: Slot, edit rng: Rng) -> Offer {
   stay = @survey.stay_at(id, slot.position)
   free_time = @survey.free_time(@problem, @draft, stay)
   role = @problem.day.movers[id].role
+
+  // The cheapest way to fetch a driver who has left a truck is always to drive that truck back.
+  is_undoing = stay.from == stay.to and id != @gap.mover and @placed.has(id)
   Offer {
     window: free_time.narrowed(
       @problem.minutes(stay.from, slot.from),
@@ -272,7 +289,8 @@ fn Chooser.offer(self, id: MoverId, slot: Slot, edit rng: Rng) -> Offer {
     cost: @gap_cost(role, stay.from, slot.from)
       + @gap_cost(role, slot.to, stay.to)
       - @gap_cost(role, stay.from, stay.to)
-      + rng.between(-@taste.noise, @taste.noise),
+      + rng.between(-@taste.noise, @taste.noise)
+      + Int(is_undoing) * @taste.undoing,
     old_strain: free_time.narrowed(0, @problem.minutes(stay.from, stay.to)).strain(),
   }
 }

@@ -27,3 +27,11 @@ fn finished_runs(source: Str, runs: Int) -> Int {
 test "an easy day is usually finished in one run" { expect finished_runs(one_trip, 100) >= 50 }
 
 test "some runs find a shuttle" { expect finished_runs(all_afloat, 300) >= 5 }
+
+test "a run stops at its limit on moves" (seed: u32) {
+  problem = Problem(load(one_trip))
+  var draft = Draft(problem), rng = random.new(seed)
+  var survey = Survey(problem, draft)
+  close_gaps(problem, edit draft, edit survey, edit rng, max_moves: 3)
+  expect draft.moves.size <= 3 and not survey.gaps.is_empty()
+}

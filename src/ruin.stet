@@ -10,7 +10,10 @@ import ./survey { Survey }
 pub fn ruin(problem: Problem, edit draft: Draft, edit survey: Survey, edit rng: Rng) {
   focus = choose_focus(draft, survey, edit rng)
   var canceled = List.filled(draft.moves.size, false)
-  for _ in 0..rng.between(1, 4) {
+
+  // An occasional large ruin lets the search out of a plan that no small change improves.
+  most_runs = if rng.chance(0.1) { 20 } else { 4 }
+  for _ in 0..rng.between(1, most_runs) {
     position = drive_near(draft, focus, edit rng) else continue
     mover = rng.choice(draft.moves[position].aboard) else continue
     run = run_of_drives(draft, survey, mover, position, edit rng)
@@ -25,6 +28,7 @@ pub fn ruin(problem: Problem, edit draft: Draft, edit survey: Survey, edit rng: 
 
   remove_moves(edit draft, canceled)
   survey.update(problem, draft)
+  if rng.chance(0.85) { release_passengers(problem, edit draft, edit survey) }
   if rng.chance(0.7) { cancel_loose_ends(problem, edit draft, edit survey) }
   reorder(problem, edit draft, edit survey, edit rng)
 }
@@ -42,7 +46,7 @@ fn choose_focus(draft: Draft, survey: Survey, edit rng: Rng) -> Int {
 fn drive_near(draft: Draft, focus: Int, edit rng: Rng) -> Int? {
   if draft.moves.is_empty() { return none }
   List
-    .filled_by(4, _ => rng.below(draft.moves.size))
+    .filled_by(8, _ => rng.below(draft.moves.size))
     .filter(position => draft.moves[position].way is :road(_))
     .min_by(position => (position - focus).abs())
 }
@@ -87,6 +91,37 @@ pub fn take_off(problem: Problem, edit drive: Move, mover: MoverId) -> Bool {
   }
 
   true
+}
+
+// Takes each passenger or raft that has a gap off the rest of that journey, so that it's free to go
+// another way.
+fn release_passengers(problem: Problem, edit draft: Draft, edit survey: Survey) {
+  for gap in survey.gaps {
+    if problem.day.movers[gap.mover].role is :vehicle(_) | :trailer(_) { continue }
+    stays = survey.stays[gap.mover]
+    for stay in stays {
+      if stay.before >= gap.before and not drop_passenger(edit draft, stay.before, gap.mover) {
+        break
+      }
+    }
+
+    for stay in reverse stays {
+      if stay.after <= gap.after and not drop_passenger(edit draft, stay.after, gap.mover) { break }
+    }
+  }
+
+  survey.update(problem, draft)
+}
+
+// Returns false at the end of a journey, which is a trip, an end of the day or a turn at the wheel.
+fn drop_passenger(edit draft: Draft, position: Int, mover: MoverId) -> Bool {
+  edit move = draft.moves.get(position) else return false
+  if move.way is :road(rig) and rig.driver != mover {
+    move.aboard.retain(id => id != mover)
+    return true
+  }
+
+  false
 }
 
 // Cancels the drives with no guests or rafts that are next to a gap in their vehicle's trail. They

@@ -14,8 +14,11 @@ pub data Outcome { draft: Draft, gaps: List<Stay>, cost: Int }
 pub fn Outcome.rank(self) -> (Int, Int) { (@gaps.size, @cost) }
 
 // How much worse a draft may be and still be kept, at the first round and at the last.
-const first_temperature = 2000.0
-const last_temperature = 50.0
+const first_temperature = 10000.0
+const last_temperature = 100.0
+
+// A repair that needs more extra drives than this is hardly ever an improvement.
+const spare_moves = 10
 
 // Returns the best draft that it saw. The day must have no obstacles.
 pub fn search(problem: Problem, rounds: Int, edit rng: Rng) -> Outcome {
@@ -29,7 +32,13 @@ pub fn search(problem: Problem, rounds: Int, edit rng: Rng) -> Outcome {
     var draft = copy current.draft
     survey.update(problem, draft)
     ruin.ruin(problem, edit draft, edit survey, edit rng)
-    repair.close_gaps(problem, edit draft, edit survey, edit rng)
+    max_moves = if current.gaps.is_empty() {
+      some(current.draft.moves.size + spare_moves)
+    } else {
+      none
+    }
+
+    repair.close_gaps(problem, edit draft, edit survey, edit rng, max_moves)
 
     for gap in current.gaps { weights[gap.mover] += 1 }
     new_weight = survey.gaps.sum(gap => weights[gap.mover])

@@ -1,14 +1,24 @@
 // Gives each move of a draft its time, and says what the result costs.
-import ./day { MoverId }
+import ./day { MoverId, Role }
 import ./draft { Draft }
 import ./plan { Leg }
 import ./problem { Problem }
-import ./survey { Survey }
+import ./survey { Stay, Survey }
 
 // What a minute costs. Being carried costs a little, so that nobody goes along for no reason.
 pub const guest_minute = 40
 pub const driving_minute = 10
 pub const carried_minute = 1
+
+// What it costs to change vehicles partway through a journey. Without this, a plan would reload
+// every raft to save a minute.
+table change_cost(role: Role) -> Int {
+  :guest      => 3 * guest_minute
+  :staff(_)   => 2 * driving_minute
+  :raft       => 5 * driving_minute
+  :trailer(_) => 5 * driving_minute
+  :vehicle(_) => 0
+}
 
 // Returns a departure for each move. Guests are fetched as late as they can be, and taken home as
 // early. Where those pull against each other, the drive with more guests has its way. Then the
@@ -68,6 +78,7 @@ pub fn cost(problem: Problem, draft: Draft, survey: Survey) -> Int {
   times = departures(problem, draft, survey)
   var total = 0
   for id: MoverId, mover in problem.day.movers {
+    total += change_cost(mover.role) * survey.stays[id].count(stay => is_change(draft, stay))
     if mover.role is :guest and survey.first_and_last_moves(id) is some((first, last)) {
       total += guest_minute * (times[last] + draft.moves[last].minutes - times[first])
     }
@@ -80,6 +91,12 @@ pub fn cost(problem: Problem, draft: Draft, survey: Survey) -> Int {
   }
 
   total
+}
+
+fn is_change(draft: Draft, stay: Stay) -> Bool {
+  draft.moves.get(stay.after)?.way is some(:road(first))
+    and draft.moves.get(stay.before)?.way is some(:road(second))
+    and first.vehicle != second.vehicle
 }
 
 // Returns the draft's moves with their times, in order of departure.

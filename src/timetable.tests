@@ -11,6 +11,20 @@ test "guests are fetched just in time, and taken home at once" {
     == 2 * 270 * 40 + 10 * 16 + 20 * 18 + 80 * 13 + 70 * 18 + 10 * 16
 }
 
+test "changing vehicles has a price" {
+  van = `"vehicles": [{"name": "Van", "seats": 4, "tows": ["Trailer"], "start": "Base"}, `
+  problem = Problem(load(one_trip, [(`"vehicles": [`, van)]))
+  direct = draft_of(one_trip_legs(problem.day))
+  var changing = copy direct
+  changing.moves[0] = draft_of([
+    drive(problem.day, "08:30 Base 08:40 Hotel", "Van Dube Trailer Red Blue Gift"),
+  ]).moves[0]
+
+  // Two staff, two rafts and the trailer change at the hotel.
+  expect cost(problem, changing, Survey(problem, changing))
+    == cost(problem, direct, Survey(problem, direct)) + 2 * 20 + 2 * 50 + 50
+}
+
 // The van has to drop the late trip's guests at 10:00 and meet the early trip's at 10:00 too.
 const clash = `
   {
