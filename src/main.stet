@@ -11,9 +11,9 @@ import ./report
 
 // Plans the drives that get rafts and people to and from a day's river trips.
 data Options {
-  day: cli.FileOrDash,  // the day, as a JSON file, or - for standard input
-  name: Text?,          // print only this itinerary
-  effort: Effort = 10,  // how long to search
+  day: cli.FileOrDash,                    // the day, as a JSON file, or - for standard input
+  name: Text?,                            // print only this itinerary
+  effort: Effort = planner.usual_effort,  // how long to search
 }
 
 Options is cli.Cli { day as "DAY", name as "--for NAME", effort as "--effort N" }

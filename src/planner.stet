@@ -17,6 +17,8 @@ pub type NoPlan =
 // The number is fixed, so that a day gets the same plan on any machine.
 const searches = 4
 
+pub const usual_effort = 10
+
 // A busier day has more parts to get right.
 pub fn rounds_for(day: Day, effort: u32) -> Int { Int(effort) * 300 * (day.trips.size + 1) }
 
