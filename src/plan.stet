@@ -1,7 +1,8 @@
 // What a plan is, and the rules that it has to keep. Nothing here knows how plans are found.
 import ./clock { Minute }
-import ./day { Day, Mover, MoverId, Trip, TripId }
+import ./day { Day, MoverId, TripId }
 import ./roads { PlaceId }
+import ./rules
 
 // One drive, or one trip on the river.
 pub data Leg {
@@ -18,6 +19,7 @@ pub data Rig { vehicle: MoverId, driver: MoverId, trailer: MoverId? }
 
 // A day with legs that have passed the check. Only `Plan.checked` can make one.
 pub type Plan { pub readonly day: Day, pub readonly legs: List<Leg> }
+  claim rules.all_kept(@day, @legs)
 
 // Each case holds a position in the legs, the trips or the movers.
 pub type BrokenRule =
@@ -30,6 +32,9 @@ pub type BrokenRule =
 
 // Each mover's legs have to be listed in the order that it takes them.
 pub fn Plan.checked(take day: Day, take legs: List<Leg>) -> Plan {
+  claim succeeds == rules.all_kept(old day, old legs)
+  claim if succeeds { result.day == old day and result.legs == old legs }
+
   for at, leg in legs {
     match leg.way {
       :road(rig) => {
@@ -37,7 +42,7 @@ pub fn Plan.checked(take day: Day, take legs: List<Leg>) -> Plan {
         if not has_room(day, leg, rig) { fail BrokenRule.overloaded(at) }
         if not has_time(day, leg) { fail BrokenRule.too_quick(at) }
       }
-      :river(trip) => if not is_trip(leg, day.trips[trip]) { fail BrokenRule.not_the_trip(at) }
+      :river(trip) => if not is_trip(day, leg, trip) { fail BrokenRule.not_the_trip(at) }
     }
   }
 
@@ -45,8 +50,8 @@ pub fn Plan.checked(take day: Day, take legs: List<Leg>) -> Plan {
     if not legs.any(leg => leg.way == :river(id)) { fail BrokenRule.trip_left_out(Int(id)) }
   }
 
-  for id: MoverId, mover in day.movers {
-    if not is_unbroken(mover, trail(legs, id)) { fail BrokenRule.broken_trail(Int(id)) }
+  for id: MoverId, _ in day.movers {
+    if not is_unbroken(day, legs, id) { fail BrokenRule.broken_trail(Int(id)) }
   }
 
   Plan { day, legs }
@@ -56,6 +61,8 @@ pub fn Plan.checked(take day: Day, take legs: List<Leg>) -> Plan {
 pub fn trail(legs: [Leg], mover: MoverId) -> List<Leg> { legs.filter(leg => leg.aboard.has(mover)) }
 
 fn has_qualified_driver(day: Day, leg: Leg, rig: Rig) -> Bool {
+  claim result == rules.is_driven(day, leg, rig)
+
   :staff(licenses) = day.movers[rig.driver].role else return false
   leg.aboard.has(rig.driver)
     and leg.aboard.has(rig.vehicle)
@@ -68,6 +75,8 @@ fn has_qualified_driver(day: Day, leg: Leg, rig: Rig) -> Bool {
 }
 
 fn has_room(day: Day, leg: Leg, rig: Rig) -> Bool {
+  claim result == rules.fits(day, leg, rig)
+
   :vehicle(vehicle) = day.movers[rig.vehicle].role else return false
   var spaces = Int(vehicle.raft_spaces)
   if rig.trailer is some(trailer) {
@@ -81,19 +90,33 @@ fn has_room(day: Day, leg: Leg, rig: Rig) -> Bool {
 }
 
 fn has_time(day: Day, leg: Leg) -> Bool {
+  claim result == rules.takes_its_time(day, leg)
+
   day.map.minutes(leg.from, leg.to) is some(minutes)
     and leg.departs < leg.arrives
     and leg.arrives - leg.departs >= minutes
 }
 
-fn is_trip(leg: Leg, trip: Trip) -> Bool {
+fn is_trip(day: Day, leg: Leg, id: TripId) -> Bool {
+  claim result == rules.is_as_booked(day, leg, id)
+
+  trip = day.trips[id]
   (leg.from, leg.to, leg.departs, leg.arrives) == (trip.from, trip.to, trip.launches, trip.lands)
     and leg.aboard == trip.aboard
+    and leg.aboard.all(each => day.movers[each].role is :guest | :staff(_) | :raft)
 }
 
-fn is_unbroken(mover: Mover, legs: [Leg]) -> Bool {
+fn is_unbroken(day: Day, legs: [Leg], id: MoverId) -> Bool {
+  proved require Int(id) < day.movers.size
+  claim result == rules.has_unbroken_trail(day, legs, Int(id))
+
+  mover = day.movers[id]
   var place = mover.start, time = mover.earliest
-  for leg in legs {
+  for at, leg in legs {
+    invariant place == rules.whereabouts(day, legs[..at], Int(id)).place
+    invariant time == rules.whereabouts(day, legs[..at], Int(id)).since
+
+    if not leg.aboard.has(id) { continue }
     if leg.from != place or leg.departs < time { return false }
     (place, time) = (leg.to, leg.arrives)
   }

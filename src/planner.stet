@@ -24,6 +24,8 @@ pub fn rounds_for(day: Day, effort: u32) -> Int { Int(effort) * 300 * (day.trips
 
 // Each search takes `rounds` rounds.
 pub fn plan_day(take day: Day, rounds: Int) -> Plan {
+  claim if succeeds { result.day == old day }
+
   found = obstacles.find(day)
   if not found.is_empty() { fail NoPlan.impossible(found) }
 

@@ -1,0 +1,99 @@
+// The rules in NOTES.md, stated for the prover. None of this runs. plan.stet has the check that
+// does, and is proved to agree with it, so keep the two apart.
+import ./day { Day, MoverId, Role, TripId }
+import ./plan { Leg, Rig }
+import ./roads { PlaceId }
+
+pub spec fn all_kept(day: Day, legs: [Leg]) -> Bool {
+  (every leg in legs { is_allowed(day, leg) })
+    and (every trip in 0..day.trips.size { is_run(legs, trip) })
+    and (every mover in 0..day.movers.size { has_unbroken_trail(day, legs, mover) })
+}
+
+pub spec fn is_allowed(day: Day, leg: Leg) -> Bool {
+  match leg.way {
+    :road(rig) => is_driven(day, leg, rig) and fits(day, leg, rig) and takes_its_time(day, leg)
+    :river(trip) => is_as_booked(day, leg, trip)
+  }
+}
+
+pub spec fn role(day: Day, id: MoverId) -> Role? { day.movers.get(Int(id))?.role }
+
+// The driver is aboard, and is licensed for each vehicle and trailer that moves. Those are the
+// rig's.
+pub spec fn is_driven(day: Day, leg: Leg, rig: Rig) -> Bool {
+  role(day, rig.driver) is some(:staff(licenses))
+    and leg.aboard.has(rig.driver)
+    and leg.aboard.has(rig.vehicle)
+    and licenses.has(rig.vehicle)
+    and every id in leg.aboard {
+      (if role(day, id) is some(:vehicle(_)) { id == rig.vehicle })
+        and (if role(day, id) is some(:trailer(_)) { rig.trailer == id and licenses.has(id) })
+    }
+}
+
+pub spec fn fits(day: Day, leg: Leg, rig: Rig) -> Bool {
+  some(:vehicle(vehicle)) = role(day, rig.vehicle) else return false
+  people = leg.aboard.count(id => role(day, id) is some(:guest | :staff(_)))
+  rafts = leg.aboard.count(id => role(day, id) is some(:raft))
+  people <= vehicle.seats and match rig.trailer {
+    none => rafts <= vehicle.raft_spaces
+    some(trailer) => role(day, trailer) is some(:trailer(spaces))
+      and leg.aboard.has(trailer)
+      and vehicle.tows.has(trailer)
+      and rafts <= vehicle.raft_spaces + spaces
+  }
+}
+
+pub spec fn takes_its_time(day: Day, leg: Leg) -> Bool {
+  leg.departs < leg.arrives
+    and day.map.minutes(leg.from, leg.to) is some(minutes)
+    and leg.departs + minutes <= leg.arrives
+}
+
+// A Trip's own type says that it goes downstream. Only people and rafts float.
+pub spec fn is_as_booked(day: Day, leg: Leg, id: TripId) -> Bool {
+  day.trips.get(Int(id)) is some(trip)
+    and leg.from == trip.from
+    and leg.departs == trip.launches
+    and leg.to == trip.to
+    and leg.arrives == trip.lands
+    and leg.aboard == trip.aboard
+    and every each in leg.aboard { role(day, each) is some(:guest | :staff(_) | :raft) }
+}
+
+pub spec fn is_run(legs: [Leg], trip: Int) -> Bool {
+  any leg in legs { leg.way is :river(id) and Int(id) == trip }
+}
+
+pub spec fn carries(leg: Leg, mover: Int) -> Bool {
+  any id in leg.aboard { Int(id) == mover }
+}
+
+// Where a mover is once these legs are over, and since when.
+pub spec data Whereabouts { place: PlaceId, since: Int }
+
+pub spec fn whereabouts(day: Day, legs: [Leg], mover: Int) -> Whereabouts {
+  require 0 <= mover < day.movers.size
+
+  last = legs.last()
+    else return Whereabouts { place: day.movers[mover].start, since: day.movers[mover].earliest }
+  if carries(last, mover) { return Whereabouts { place: last.to, since: last.arrives } }
+  whereabouts(day, legs[..legs.size - 1], mover)
+}
+
+pub spec fn is_there(found: Whereabouts, place: PlaceId, time: Int) -> Bool {
+  found.place == place and found.since <= time
+}
+
+// The mover is there for each of its legs, and at its overnight place by the end of its day.
+pub spec fn has_unbroken_trail(day: Day, legs: [Leg], mover: Int) -> Bool {
+  require 0 <= mover < day.movers.size
+
+  is_there(whereabouts(day, legs, mover), day.movers[mover].overnight, day.movers[mover].latest)
+    and every at in 0..legs.size {
+      if carries(legs[at], mover) {
+        is_there(whereabouts(day, legs[..at], mover), legs[at].from, legs[at].departs)
+      }
+    }
+}
