@@ -58,7 +58,14 @@ pub fn Plan.checked(take day: Day, take legs: List<Leg>) -> Plan {
 }
 
 // Returns the legs that one mover is on.
-pub fn trail(legs: [Leg], mover: MoverId) -> List<Leg> { legs.filter(leg => leg.aboard.has(mover)) }
+pub fn trail(legs: [Leg], mover: MoverId) -> List<Leg> {
+  claim every leg in result { legs.has(leg) and leg.aboard.has(mover) }
+  claim every leg in legs {
+    if leg.aboard.has(mover) { result.has(leg) }
+  }
+
+  legs.filter(leg => leg.aboard.has(mover))
+}
 
 fn has_qualified_driver(day: Day, leg: Leg, rig: Rig) -> Bool {
   claim result == rules.is_driven(day, leg, rig)
