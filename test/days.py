@@ -113,3 +113,29 @@ def planted_day(seed, size):
     for each in rafts + guests:
         each["names"] = [each.pop("name")]
     return day | {"trailers": trailers, "vehicles": trucks, "staff": staff, "rafts": rafts, "guests": guests}
+
+
+def afloat_day(seed, trips):
+    """Nobody stays on land, so every trip needs a truck left at its finish."""
+    day = ordinary_day(seed, trips)
+    licenses = {key: day["staff"][0][key] for key in ["drives", "tows"]}
+    day["staff"] = [member | licenses for member in day["staff"] if member["name"].startswith("Guide")]
+    return day
+
+
+def odd_day(seed):
+    """A planted day with a few changes, which may leave it without a plan."""
+    rng = random.Random(seed)
+    day = planted_day(seed, rng.choice([2, 3]))
+    rng.shuffle(day["trips"])
+    for _ in range(rng.randint(1, 3)):
+        mover = rng.choice([each for kind in ["staff", "guests", "vehicles", "trailers", "rafts"] for each in day[kind]])
+        rng.choice([
+            lambda: day["roads"].remove(rng.choice(day["roads"])),
+            lambda: rng.choice(day["roads"]).update(minutes_back=rng.choice([1, 1440])),
+            lambda: mover.update(overnight=rng.choice(day["landings"] + day["places"])),
+            lambda: mover.update(earliest=clock(rng.randrange(600))),
+            lambda: day.update(starts="00:00", ends="24:00"),
+            lambda: rng.choice(day["vehicles"]).update(seats=rng.choice([1, 2**32 - 1]), raft_spaces=2**32 - 1),
+        ])()
+    return day

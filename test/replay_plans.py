@@ -1,22 +1,12 @@
 #!/usr/bin/env python3
 """Plans many days with the built program, $PROGRAM, and replays each plan as it's printed."""
 import json
-import os
 import pathlib
-import subprocess
 import sys
 
 sys.dont_write_bytecode = True
 import days
-import replay
-
-
-def plan(label, day, effort):
-    command = [os.environ["PROGRAM"], "-", "--effort", str(effort)]
-    result = subprocess.run(command, input=json.dumps(day), text=True, capture_output=True)
-    assert result.returncode == 0, f"{label}: {result.stderr}"
-    return replay.check(day, result.stdout)
-
+from program import plan
 
 for path in sorted((pathlib.Path(__file__).parent.parent / "examples").glob("*.json")):
     waits = plan(path.name, json.loads(path.read_text()), effort=2)
@@ -28,3 +18,6 @@ for size, count in [(2, 40), (3, 20), (5, 4)]:
 
 for trips in [2, 4, 8]:
     plan(f"an ordinary day of {trips} trips", days.ordinary_day(0, trips), effort=1)
+
+for trips in [2, 3, 6]:
+    plan(f"{trips} trips with every driver afloat", days.afloat_day(0, trips), effort=3)
