@@ -19,3 +19,20 @@
 5. Every trip goes downstream, on time, with its own people and rafts.
 6. No drive is quicker than the roads allow.
 7. My itinerary shows every leg that I'm on, and no other.
+
+## Other rules
+- A plan is judged by its total. A minute of one guest's waiting or detours counts as four minutes of
+  driving, and a guest's change of vehicle as three minutes of waiting. So a small group may wait to
+  spare a large one.
+- A guest's time between two of their own trips is reported as waiting, though no plan can shorten it.
+- A group of guests may be split among vehicles.
+- Guests never drive. Staff may drive and tow only what's listed for them, and a guide may drive
+  before and after a trip.
+- A vehicle tows one trailer at a time. Anyone may wait, and anything may be left, at any place.
+- Nobody walks, and nobody travels by river except on their own trips. A landing needn't have a road.
+- A raft takes one space. How many people a raft holds isn't checked.
+- A trip needs at least one person and one raft. A person or a raft may be on several trips.
+- The day lies between two midnights, and a road takes from 1 minute to 24 hours.
+- People, rafts, vehicles and trailers all need different names. Names ignore case, and spaces at
+  their ends. An unknown field in the file is a mistake.
+- "This day can't work" is certain. "No plan was found" only means that the search failed.
