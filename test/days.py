@@ -19,9 +19,8 @@ def river_map(rng, landings, hotels):
         day["roads"].append({"from": f"Rapid {n - 1}", "to": f"Rapid {n}", "minutes": rng.randint(15, 30)})
         day["roads"].append({"from": "Base", "to": f"Rapid {n}", "minutes": rng.randint(20, 30) + 10 * n})
     for n, hotel in enumerate(day["places"][1:]):
-        for other in {"Base", rng.choice(day["places"][: n + 1] + ["Rapid 0"])}:
+        for other in sorted({"Base", rng.choice(day["places"][: n + 1] + ["Rapid 0"])}):
             day["roads"].append({"from": hotel, "to": other, "minutes": rng.randint(5, 15)})
-    day["roads"].sort(key=lambda road: (road["from"], road["to"]))
     return day
 
 
