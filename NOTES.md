@@ -29,6 +29,7 @@
 - Guests never drive. Staff may drive and tow only what's listed for them, and a guide may drive
   before and after a trip.
 - A vehicle tows one trailer at a time. Anyone may wait, and anything may be left, at any place.
+- A driver who won't be on their vehicle's next drive is told who takes it, and when.
 - Nobody walks, and nobody travels by river except on their own trips. A landing needn't have a road.
 - A raft takes one space. How many people a raft holds isn't checked.
 - A trip needs at least one person and one raft. A person or a raft may be on several trips.

@@ -43,12 +43,13 @@ fn activity(day: Day, leg: Leg, id: MoverId) -> Text {
   }
 }
 
-// Tells a driver who goes on without the vehicle who will need its keys.
+// Tells a driver who won't be on the vehicle's next drive who will need its keys.
 fn handover(plan: Plan, leg: Leg, id: MoverId, next_leg: Leg?) -> Text? {
   :road(rig) = leg.way else return none
-  if rig.driver != id or (next_leg is some(next) and next.aboard.has(rig.vehicle)) { return none }
+  if rig.driver != id { return none }
   next_drive =
     try plan.legs.first_where(each => each.departs >= leg.arrives and each.aboard.has(rig.vehicle))
+  if next_leg == next_drive { return none }
   :road(next_rig) = next_drive.way else panic("a vehicle isn't on a trip")
   taker = if next_rig.driver == id { "you" } else { plan.day.movers[next_rig.driver].name }
   "Leave {plan.day.movers[rig.vehicle].name} here, for {taker} at {clock.format(next_drive.departs)}"

@@ -55,3 +55,28 @@ test "a driver who leaves a vehicle is told who takes it next" {
   expect not write(plan, mover(day, "Gift")).contains("Leave")
   expect write(plan, mover(day, "Mutale")) == "Mutale\n  All day  Base\n"
 }
+
+test "a driver is told when someone else needs the vehicle, even if it comes back to them" {
+  day = load(`
+    {"landings": ["Top"], "places": ["Base"], "trips": [],
+     "roads": [{"from": "Base", "to": "Top", "minutes": 10}],
+     "vehicles": [{"name": "Van", "seats": 2, "start": "Base"}],
+     "staff": [{"name": "Dube", "drives": ["Van"], "start": "Base"},
+       {"name": "Gift", "drives": ["Van"], "start": "Top"}]}
+    `)
+  plan = Plan.checked(day, [
+    drive(day, "08:00 Base 08:10 Top", "Van Dube"),
+    drive(day, "09:00 Top 09:10 Base", "Van Gift"),
+    drive(day, "09:10 Base 09:20 Top", "Van Gift"),
+    drive(day, "10:00 Top 10:10 Base", "Van Dube"),
+  ])
+  expect write(plan, mover(day, "Dube")) == """
+    Dube
+      08:00-08:10  Base -> Top  Drive Van
+                                Leave Van here, for Gift at 09:00
+      08:10-10:00  Top          Wait 1 h 50 min
+      10:00-10:10  Top -> Base  Drive Van
+      Overnight    Base
+
+    """
+}
