@@ -1,11 +1,7 @@
 """Makes up days for the scripts in this folder."""
 import random
 
-from replay import road_times
-
-
-def clock(minutes):
-    return f"{minutes // 60:02}:{minutes % 60:02}"
+from replay import clock, road_times
 
 
 def river_map(rng, landings, hotels):

@@ -1,9 +1,22 @@
 """Follows a printed plan as its readers would, and checks it against the day's file.
 
-This is written from the rules in NOTES.md, and shares nothing with the program.
+This is written from the rules in NOTES.md, and shares nothing with the program. Every line of the
+plan has to be accounted for.
 """
 import re
-from collections import defaultdict
+from collections import defaultdict, namedtuple
+from itertools import groupby
+
+KINDS = ["staff", "guests", "vehicles", "trailers", "rafts"]
+RIVER = "On the river: "
+
+Leg = namedtuple("Leg", "departs arrives start end")
+
+# A leg on an itinerary, with what it says to do, and the note below it or None.
+Step = namedtuple("Step", "leg activity note")
+
+# The minutes that a guest spends standing about, and on the road beyond the quickest routes.
+Delay = namedtuple("Delay", "waiting detours")
 
 
 def minutes(text):
@@ -11,10 +24,22 @@ def minutes(text):
     return int(hours) * 60 + int(mins)
 
 
+def clock(time):
+    return f"{time // 60:02}:{time % 60:02}"
+
+
+def duration(length):
+    return f"{length // 60} h {length % 60:02} min" if length >= 60 else f"{length} min"
+
+
+def counted(count, noun):
+    return f"{count} {noun}" + "s" * (count != 1)
+
+
 def everyone(day):
     """Returns each name's kind and entry."""
     found = {}
-    for kind in ["staff", "guests", "vehicles", "trailers", "rafts"]:
+    for kind in KINDS:
         for entry in day.get(kind, []):
             for name in entry.get("names") or [entry["name"]]:
                 found[name] = (kind, entry)
@@ -35,54 +60,89 @@ def road_times(day):
             return times
 
 
-def follow(name, entry, rows, day):
-    """Checks one itinerary's trail, and yields each of its legs with the activity."""
-    place = entry["start"]
-    time = minutes(entry.get("earliest", day.get("starts", "00:00")))
-    for row in rows:
-        match = re.fullmatch(r"  (\d\d:\d\d)-(\d\d:\d\d)  (.+?) -> (.+?)  +(.+)", row)
-        if match:
-            departs, arrives = minutes(match[1]), minutes(match[2])
-            assert match[3] == place and time <= departs < arrives, f"{name} can't make {row}"
-            place, time = match[4], arrives
-            yield (departs, arrives, match[3], match[4]), match[5]
-    assert place == entry.get("overnight", entry["start"]) and rows[-1].endswith(place), f"{name} ends at {place}"
-    assert time <= minutes(entry.get("latest", day.get("ends", "24:00"))), f"{name} is late"
-
-
 def check(day, output):
-    """Fails if the plan breaks a rule. Returns the minutes that each guest waits."""
+    """Fails if the plan breaks a rule, or if two parts of it disagree. Returns each guest's Delay."""
     known, times = everyone(day), road_times(day)
-    pages = {}
-    for block in output.split("\n\n"):
-        title, *rows = block.splitlines()
-        if title in known:
-            assert title not in pages, f"{title} has two pages"
-            pages[title] = rows
-    assert pages.keys() == known.keys(), "a page is missing"
+    summary, day_list, pages = split(output, known)
+    trails = {name: follow(name, kind, entry, pages[name], day) for name, (kind, entry) in known.items()}
 
-    drives, afloat, waits = defaultdict(dict), defaultdict(set), {}
-    for name, (kind, entry) in known.items():
-        legs = list(follow(name, entry, pages[name], day))
-        if kind == "guests":
-            waits[name] = sum(b[0][0] - a[0][1] for a, b in zip(legs, legs[1:]))
-        for leg, activity in legs:
-            if activity.startswith("On the river: "):
-                afloat[leg, activity.removeprefix("On the river: ")].add(name)
-            elif kind == "vehicles":
-                drives[leg, name][name] = activity
+    drives, afloat = defaultdict(dict), defaultdict(set)
+    for name, (kind, _) in known.items():
+        for leg, activity, _ in trails[name]:
+            if activity.startswith(RIVER):
+                afloat[leg, activity.removeprefix(RIVER)].add(name)
             else:
-                vehicle = re.match(r"(?:Drive|Ride in|On|Behind) (.+?)(?: \+|,|$)", activity)[1]
-                drives[leg, vehicle][name] = activity
+                drives[leg, name if kind == "vehicles" else vehicle_of(activity)][name] = activity
 
     assert afloat == {
-        ((minutes(trip["launches"]), minutes(trip["lands"]), trip["from"], trip["to"]), trip["name"]):
+        (Leg(minutes(trip["launches"]), minutes(trip["lands"]), trip["from"], trip["to"]), trip["name"]):
             set(trip["people"] + trip["rafts"])
         for trip in day["trips"]
     }, "the trips differ"
     for (leg, vehicle), aboard in drives.items():
         check_drive(known, times, leg, vehicle, aboard)
-    return waits
+    for name in known:
+        check_notes(name, trails)
+    check_day_list(known, day_list, drives, afloat)
+
+    delays = {name: delay_of(trails[name], times) for name in known if known[name][0] == "guests"}
+    assert summary == summary_of(day, drives, delays), f"the summary is wrong: {summary}"
+    return delays
+
+
+def split(output, known):
+    """Returns the lines of the summary, the lines under "The day", and each name's rows."""
+    summary, *parts = re.split(r"\n== (.+) ==\n\n", output)
+    day_list, pages = None, {}
+    for heading, text in zip(parts[::2], parts[1::2]):
+        if heading == "The day" and day_list is None:
+            day_list = text.splitlines()
+            continue
+        for page in text.split("\n\n"):
+            name, *rows = page.splitlines()
+            assert name in known and known[name][0] == heading.lower(), f"{name} is under {heading}"
+            assert name not in pages, f"{name} has two pages"
+            pages[name] = rows
+    assert pages.keys() == known.keys(), "a page is missing"
+    return summary.splitlines(), day_list or [], pages
+
+
+def follow(name, kind, entry, rows, day):
+    """Checks one itinerary's trail and its pauses, and returns its Steps."""
+    place = entry["start"]
+    time = minutes(entry.get("earliest", day.get("starts", "00:00")))
+    rows, steps = [re.split("  +", row.strip()) for row in rows], []
+    while len(rows) > 1:
+        pause = rows.pop(0) if len(rows[0]) == 3 and " -> " not in rows[0][1] else None
+        assert len(rows[0]) == 3, f"{name} has the stray row {rows[0]}"
+        period, route, activity = rows.pop(0)
+        leg = read_leg(period, route)
+        assert leg.start == place and time <= leg.departs < leg.arrives, f"{name} can't make {leg}"
+
+        expected = None
+        if steps and time < leg.departs:
+            action = f"Wait {duration(leg.departs - time)}" if kind in ["staff", "guests"] else "Stays here"
+            expected = [f"{clock(time)}-{clock(leg.departs)}", place, action]
+        assert pause == expected, f"{name} has the pause {pause} in place of {expected}"
+
+        steps.append(Step(leg, activity, rows.pop(0)[0] if rows and len(rows[0]) == 1 else None))
+        place, time = leg.end, leg.arrives
+    assert place == entry.get("overnight", entry["start"]), f"{name} ends at {place}"
+    assert rows == [["Overnight" if steps else "All day", place]], f"{name}'s page ends with {rows}"
+    assert time <= minutes(entry.get("latest", day.get("ends", "24:00"))), f"{name} is late"
+    return steps
+
+
+def read_leg(period, route):
+    match = re.fullmatch(r"(\d\d:\d\d)-(\d\d:\d\d)  (.+) -> (.+)", f"{period}  {route}")
+    assert match, f"{period} {route} isn't a leg"
+    return Leg(minutes(match[1]), minutes(match[2]), match[3], match[4])
+
+
+def vehicle_of(activity):
+    match = re.match(r"(?:Drive|Ride in|On|Behind) (.+?)(?: \+|,|$)", activity)
+    assert match, f"{activity} names no vehicle"
+    return match[1]
 
 
 def check_drive(known, times, leg, vehicle, aboard):
@@ -93,13 +153,90 @@ def check_drive(known, times, leg, vehicle, aboard):
     departs, arrives, start, end = leg
     assert arrives - departs >= times[start, end], f"{where} is too quick"
     assert of_kind("vehicles") == [vehicle], f"{where} isn't there"
-    [driver] = [name for name in of_kind("staff") if aboard[name].startswith("Drive ")]
-    assert all(name == driver or text.endswith(f"riven by {driver}") for name, text in aboard.items())
+    drivers = [name for name in of_kind("staff") if aboard[name].startswith("Drive ")]
+    assert len(drivers) == 1, f"{where} is driven by {drivers}"
+    [driver] = drivers
 
     licenses, truck, trailers = known[driver][1], known[vehicle][1], of_kind("trailers")
     assert vehicle in licenses.get("drives", []), f"{driver} may not drive {where}"
-    assert len(trailers) <= 1 and aboard[driver] == "Drive " + " + ".join([vehicle] + trailers)
+    rig = " + ".join([vehicle] + trailers)
+    assert len(trailers) <= 1 and aboard[driver] == f"Drive {rig}", f"{where} has other trailers"
     assert all(name in licenses.get("tows", []) and name in truck.get("tows", []) for name in trailers)
     assert len(of_kind("staff", "guests")) <= truck["seats"], f"{where} has too many people"
     spaces = sum(known[name][1].get("raft_spaces", 0) for name in [vehicle] + trailers)
     assert len(of_kind("rafts")) <= spaces, f"{where} has too many rafts"
+
+    wording = {
+        "staff": f"Ride in {vehicle}, driven", "guests": f"Ride in {vehicle}, driven", "vehicles": "Driven",
+        "trailers": f"Behind {vehicle}, driven", "rafts": f"On {rig}, driven",
+    }
+    for name, activity in aboard.items():
+        assert name == driver or activity == f"{wording[known[name][0]]} by {driver}", f"{name}: {activity}"
+
+
+def check_notes(name, trails):
+    """A driver who parts from a vehicle that will move again is told who takes it, and when."""
+    steps = trails[name]
+    for step, next_step in zip(steps, steps[1:] + [None]):
+        expected = None
+        if step.activity.startswith("Drive "):
+            vehicle = vehicle_of(step.activity)
+            later = [each for each in trails[vehicle] if each.leg.departs > step.leg.departs]
+            if later and not is_on(next_step, later[0].leg, vehicle):
+                taker = later[0].activity.removeprefix("Driven by ")
+                expected = f"Leave {vehicle} here, for {'you' if taker == name else taker} at {clock(later[0].leg.departs)}"
+        assert step.note == expected, f"{name} has the note {step.note!r} in place of {expected!r}"
+
+
+def is_on(step, leg, vehicle):
+    return step and step.leg == leg and not step.activity.startswith(RIVER) and vehicle_of(step.activity) == vehicle
+
+
+def check_day_list(known, lines, drives, afloat):
+    """The list has each leg once, in order of time, with just those whose pages say they're on it."""
+    def entry(leg, title, names):
+        people = sorted(name for name in names if known[name][0] in ["staff", "guests"])
+        rafts = sorted(name for name in names if known[name][0] == "rafts")
+        return leg, title, [(label, names) for label, names in [("People", people), ("Rafts", rafts)] if names]
+
+    expected = [entry(leg, f"on the river, {trip}", names) for (leg, trip), names in afloat.items()]
+    for (leg, vehicle), aboard in drives.items():
+        driver = aboard[vehicle].removeprefix("Driven by ")
+        title = f"{aboard[driver].removeprefix('Drive ')}, driven by {driver}"
+        expected.append(entry(leg, title, aboard.keys() - {driver}))
+
+    listed = []
+    for line in lines:
+        if match := re.fullmatch(r"(\S+)  (.+?): (.+)", line):
+            listed.append((read_leg(match[1], match[2]), match[3], []))
+        else:
+            match = re.fullmatch(r" +(\w+): (.+)", line)
+            assert match and listed, f"the day has the stray line {line!r}"
+            listed[-1][2].append((match[1], sorted(match[2].split(", "))))
+    assert sorted(listed) == sorted(expected), f"the day and the pages differ: {[each for each in listed + expected if listed.count(each) != expected.count(each)]}"
+    departures = [leg.departs for leg, _, _ in listed]
+    assert departures == sorted(departures), "the day is out of order"
+
+
+def delay_of(steps, times):
+    waiting = sum(later.leg.departs - earlier.leg.arrives for earlier, later in zip(steps, steps[1:]))
+    detours = 0
+    for is_afloat, run in groupby(steps, lambda step: step.activity.startswith(RIVER)):
+        legs = [step.leg for step in run]
+        if not is_afloat:
+            detours += sum(leg.arrives - leg.departs for leg in legs) - times[legs[0].start, legs[-1].end]
+    return Delay(waiting, detours)
+
+
+def summary_of(day, drives, delays):
+    def tally(label, lengths):
+        if not any(lengths):
+            return f"{label}: none for any guest."
+        return f"{label}: {sum(map(bool, lengths))} of {counted(len(lengths), 'guest')}, at most {duration(max(lengths))} each."
+
+    driving = sum(leg.arrives - leg.departs for leg, _ in drives)
+    return [
+        f"{counted(len(day['trips']), 'trip')}, {counted(len(drives), 'drive')}, {duration(driving)} of driving.",
+        tally("Waiting", [delay.waiting for delay in delays.values()]),
+        tally("Detours", [delay.detours for delay in delays.values()]),
+    ]

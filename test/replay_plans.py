@@ -9,8 +9,8 @@ import days
 from program import plan
 
 for path in sorted((pathlib.Path(__file__).parent.parent / "examples").glob("*.json")):
-    waits = plan(path.name, json.loads(path.read_text()), effort=2)
-    assert max(waits.values()) <= 15, f"{path.name}: {waits}"
+    delays = plan(path.name, json.loads(path.read_text()), effort=2)
+    assert max(delay.waiting for delay in delays.values()) <= 15, f"{path.name}: {delays}"
 
 for size, count in [(2, 40), (3, 20), (5, 4)]:
     for seed in range(count):
