@@ -1,8 +1,8 @@
 // What must never happen to the people who follow a plan, put from their side. These are proved of
 // every Plan, and would fail if the rules had a hole in them.
 import ./day { Day, MoverId }
-import ./plan { Leg, Plan }
-import ./rules { carries, role, whereabouts }
+import ./plan { Leg, Plan, trail }
+import ./rules { carries, legs_of, role, whereabouts }
 
 // Whatever leg a vehicle is on, somebody who may drive it was standing beside it when it left.
 pub proof fn no_vehicle_drives_itself(plan: Plan, at: Int, vehicle: MoverId) {
@@ -51,4 +51,51 @@ proof fn time_never_runs_back(day: Day, legs: [Leg], mover: Int, first: Int, don
   claim legs[first].arrives <= whereabouts(day, legs[..done], mover).since
 
   if first < done - 1 { time_never_runs_back(day, legs, mover, first, done - 1) }
+}
+
+// Someone who follows just the legs of their own itinerary, from the top, sets out from their
+// start, can catch each leg from the one above it, and gets home in time. Each leg takes time, so
+// none is listed twice.
+pub proof fn an_itinerary_can_be_followed(plan: Plan, id: MoverId) {
+  require Int(id) < plan.day.movers.size
+
+  spec mover = plan.day.movers[id]
+  spec steps = trail(plan.legs, id)
+  claim every step in steps { step.departs < step.arrives }
+  claim every at in 1..steps.size {
+    steps[at - 1].to == steps[at].from and steps[at - 1].arrives <= steps[at].departs
+  }
+
+  claim if steps.is_empty() {
+    mover.start == mover.overnight
+  } else {
+    steps[0].from == mover.start
+      and steps[0].departs >= mover.earliest
+      and steps[steps.size - 1].to == mover.overnight
+      and steps[steps.size - 1].arrives <= mover.latest
+  }
+
+  legs_join_up(plan.day, plan.legs, Int(id), plan.legs.size)
+}
+
+proof fn legs_join_up(day: Day, legs: [Leg], mover: Int, done: Int) {
+  require 0 <= mover < day.movers.size, 0 <= done <= legs.size
+  require rules.has_unbroken_trail(day, legs, mover)
+
+  spec steps = legs_of(legs[..done], mover)
+  spec found = whereabouts(day, legs[..done], mover)
+  claim every at in 1..steps.size {
+    steps[at - 1].to == steps[at].from and steps[at - 1].arrives <= steps[at].departs
+  }
+
+  claim if steps.size == 0 {
+    found.place == day.movers[mover].start and found.since == day.movers[mover].earliest
+  } else {
+    steps[0].from == day.movers[mover].start
+      and steps[0].departs >= day.movers[mover].earliest
+      and steps[steps.size - 1].to == found.place
+      and steps[steps.size - 1].arrives == found.since
+  }
+
+  if done > 0 { legs_join_up(day, legs, mover, done - 1) }
 }

@@ -64,6 +64,9 @@ pub fn trail(legs: [Leg], mover: MoverId) -> List<Leg> {
     if leg.aboard.has(mover) { result.has(leg) }
   }
 
+  // They keep their order, and none is repeated.
+  claim result == rules.legs_of(legs, Int(mover))
+
   legs.filter(leg => leg.aboard.has(mover))
 }
 

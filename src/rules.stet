@@ -70,6 +70,13 @@ pub spec fn carries(leg: Leg, mover: Int) -> Bool {
   any id in leg.aboard { Int(id) == mover }
 }
 
+// The legs that carry a mover, in the order that they're listed.
+pub spec fn legs_of(legs: [Leg], mover: Int) -> [Leg] {
+  last = legs.last() else return []
+  earlier = legs_of(legs[..legs.size - 1], mover)
+  if carries(last, mover) { earlier + [last] } else { earlier }
+}
+
 // Where a mover is once these legs are over, and since when.
 pub spec data Whereabouts { place: PlaceId, since: Int }
 
