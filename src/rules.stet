@@ -2,7 +2,7 @@
 // does, and is proved to agree with it, so keep the two apart.
 import ./day { Day, MoverId, Role, TripId }
 import ./plan { Leg, Rig }
-import ./roads { PlaceId }
+import ./roads { PlaceId, can_drive }
 
 pub spec fn all_kept(day: Day, legs: [Leg]) -> Bool {
   (every leg in legs { is_allowed(day, leg) })
@@ -47,8 +47,7 @@ pub spec fn fits(day: Day, leg: Leg, rig: Rig) -> Bool {
 
 pub spec fn takes_its_time(day: Day, leg: Leg) -> Bool {
   leg.departs < leg.arrives
-    and day.map.minutes(leg.from, leg.to) is some(minutes)
-    and leg.departs + minutes <= leg.arrives
+    and can_drive(day.map.roads, Int(leg.from), Int(leg.to), leg.arrives - leg.departs)
 }
 
 // A Trip's own type says that it goes downstream. Only people and rafts float.
