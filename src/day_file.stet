@@ -65,6 +65,11 @@ data TripEntry {
 }
 
 pub fn read(source: [u8]) -> Day {
+  // The map has each of the file's roads, there and back, and no other.
+  claim if succeeds and json.decode_strict<DayFile>(source) returns file {
+    are_listed(result.map.roads, result.map.names, file.roads)
+  }
+
   file = json.decode_strict<DayFile>(source) catch e { fail with_line_number(source, e) }
   (starts, ends) = (read_time("starts", file.starts), read_time("ends", file.ends))
   if ends < starts { fail Mistake { message: "the day ends before it starts" } }
@@ -101,16 +106,27 @@ type Reader {
 }
 
 fn Reader.read_map(edit self, file: DayFile) -> RoadMap {
-  names = file.landings + file.places
+  proved require @place_ids.is_empty()
+  claim if succeeds { are_listed(result.roads, result.names, file.roads) }
+
+  names: List<Text> = (file.landings + file.places).map(name => "{name}")
   if first_repeat(names) is some(name) {
     fail Mistake { message: "two places are named \"{name}\"" }
   }
 
   @landing_count = file.landings.size
-  for at, name in names { @place_ids[unicode.name_key(name)] = PlaceId(at) }
+  for at, name in names {
+    invariant every key, id in @place_ids {
+      Int(id) < at and unicode.name_key(names[Int(id)]) == key
+    }
+
+    @place_ids[unicode.name_key(name)] = PlaceId(at)
+  }
 
   var directions = List<Road>()
-  for road in file.roads {
+  for at, road in file.roads {
+    invariant are_listed(directions, names, file.roads[..at])
+
     owner = "the road from {road.from} to {road.to}"
     (from, to) = (@place(owner, road.from), @place(owner, road.to))
     if from == to { fail mistake(owner, "it has to join two different places") }
@@ -118,7 +134,23 @@ fn Reader.read_map(edit self, file: DayFile) -> RoadMap {
     directions.push(Road { from: to, to: from, minutes: road.minutes_back else road.minutes })
   }
 
-  RoadMap(names.map(name => "{name}"), directions)
+  RoadMap(names, directions)
+}
+
+spec fn are_listed(roads: [Road], names: [Text], entries: [RoadEntry]) -> Bool {
+  roads.size == 2 * entries.size and every at, entry in entries {
+    back = entry.minutes_back else entry.minutes
+    is_road(roads[2 * at], names, entry.from, entry.to, entry.minutes)
+      and is_road(roads[2 * at + 1], names, entry.to, entry.from, back)
+  }
+}
+
+spec fn is_road(road: Road, names: [Text], from: Str, to: Str, minutes: Int) -> Bool {
+  is_named(names, road.from, from) and is_named(names, road.to, to) and road.minutes == minutes
+}
+
+spec fn is_named(names: [Text], place: PlaceId, name: Str) -> Bool {
+  names.get(Int(place)) is some(found) and unicode.name_key(found) == unicode.name_key(name)
 }
 
 // Trailers are read before the vehicles that name them, and both before the staff.
@@ -214,7 +246,7 @@ fn read_time(owner: Str, text: Str) -> clock.Minute {
   clock.parse(text) else fail mistake(owner, "\"{text}\" isn't a time from 00:00 to 24:00")
 }
 
-fn first_repeat(names: [Name]) -> Text? {
+fn first_repeat(names: [Text]) -> Text? {
   var seen = Set<Text>()
   for name in names {
     if not seen.add(unicode.name_key(name)) { return name }
