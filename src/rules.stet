@@ -45,6 +45,16 @@ pub spec fn fits(day: Day, leg: Leg, rig: Rig) -> Bool {
   }
 }
 
+// Some drive that keeps the rules on drivers, seats and spaces has this mover aboard.
+pub spec fn can_go_by_road(day: Day, id: MoverId) -> Bool {
+  Int(id) < day.movers.size and any leg: Leg {
+    leg.way is :road(rig)
+      and is_driven(day, leg, rig)
+      and fits(day, leg, rig)
+      and leg.aboard.has(id)
+  }
+}
+
 pub spec fn takes_its_time(day: Day, leg: Leg) -> Bool {
   leg.departs < leg.arrives
     and can_drive(day.map.roads, Int(leg.from), Int(leg.to), leg.arrives - leg.departs)
