@@ -1,15 +1,23 @@
 // Finds plain reasons why a day can't work, however the vehicles are used. A day that has none may
 // still be impossible, but everyone in it has time to get from each appointment to the next.
 import ./clock { Minute }
-import ./day { Day, Mover, MoverId }
+import ./day { Day, Mover, MoverId, Trip }
 import ./fleet { Outfit }
-import ./roads { PlaceId }
+import ./plan { Leg }
+import ./roads { PlaceId, can_drive }
+import ./rules { carries, has_a_plan, whereabouts }
+
+part proofs/obstacles
 
 // Returns at most one sentence for each mover.
 pub fn find(day: Day) -> List<Text> {
+  claim if has_a_plan(day) { result.is_empty() }
+
   outfits = fleet.outfits(day)
   var found = List<Text>()
   for id: MoverId, _ in day.movers {
+    invariant if has_a_plan(day) { found.is_empty() }
+
     if first_obstacle(day, outfits, id) is some(sentence) { found.push(sentence) }
   }
 
@@ -20,9 +28,31 @@ pub fn find(day: Day) -> List<Text> {
 data Transfer { from: PlaceId, free_at: Minute, to: PlaceId, due_at: Minute, purpose: Text }
 
 fn transfers(day: Day, id: MoverId) -> List<Transfer> {
+  proved require Int(id) < day.movers.size
+  claim if has_clear_diary(day, id) {
+    every transfer in result { is_needed(day, id, transfer) }
+  }
+
   mover = day.movers[id]
+  booked = day.trips.filter(each => each.aboard.has(id)).sorted_by(each => each.launches)
+  prove if has_clear_diary(day, id) { are_apart(booked) }
+  prove every trip in booked { day.trips.has(trip) and trip.aboard.has(id) }
+  prove every trip in day.trips {
+    if trip.aboard.has(id) { booked.has(trip) }
+  }
+
   var found = List<Transfer>(), from = mover.start, free_at = mover.earliest
-  for trip in day.trips.filter(each => each.aboard.has(id)).sorted_by(each => each.launches) {
+  for at, trip in booked {
+    invariant if has_clear_diary(day, id) {
+      every transfer in found { is_needed(day, id, transfer) }
+    }
+
+    invariant if at == 0 {
+      from == mover.start and free_at == mover.earliest
+    } else {
+      from == booked[at - 1].to and free_at == booked[at - 1].lands
+    }
+
     found.push(Transfer { from, free_at, to: trip.from, due_at: trip.launches, purpose: trip.name })
     (from, free_at) = (trip.to, trip.lands)
   }
@@ -32,6 +62,10 @@ fn transfers(day: Day, id: MoverId) -> List<Transfer> {
 }
 
 fn first_obstacle(day: Day, outfits: [Outfit], id: MoverId) -> Text? {
+  proved require Int(id) < day.movers.size and covers(outfits, day, id)
+  claim if has_a_plan(day) { result is none }
+
+  proof what_a_plan_shows(day, id)
   mover = day.movers[id]
   for transfer in transfers(day, id) {
     reason = obstacle(day, outfits, id, transfer) else continue
@@ -42,6 +76,9 @@ fn first_obstacle(day: Day, outfits: [Outfit], id: MoverId) -> Text? {
 }
 
 fn obstacle(day: Day, outfits: [Outfit], id: MoverId, transfer: Transfer) -> Text? {
+  proved require covers(outfits, day, id)
+  claim if is_possible(day, id, transfer) { result is none }
+
   (from, free_at) = (day.place_name(transfer.from), clock.format(transfer.free_at))
   if transfer.free_at > transfer.due_at { return "isn't free until {free_at}" }
   if transfer.from == transfer.to { return none }

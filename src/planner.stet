@@ -5,6 +5,7 @@ import ./day { Day }
 import ./obstacles
 import ./plan { Plan }
 import ./problem { Problem }
+import ./rules
 import ./search { Outcome }
 import ./survey { Stay }
 import ./timetable
@@ -25,6 +26,9 @@ pub fn rounds_for(day: Day, effort: u32) -> Int { Int(effort) * 300 * (day.trips
 // Each search takes `rounds` rounds.
 pub fn plan_day(take day: Day, rounds: Int) -> Plan {
   claim if succeeds { result.day == old day }
+
+  // A day is only called impossible if no legs at all would keep the rules.
+  claim if fails NoPlan.impossible(_) { not rules.has_a_plan(old day) }
 
   found = obstacles.find(day)
   if not found.is_empty() { fail NoPlan.impossible(found) }

@@ -10,6 +10,10 @@ pub spec fn all_kept(day: Day, legs: [Leg]) -> Bool {
     and (every mover in 0..day.movers.size { has_unbroken_trail(day, legs, mover) })
 }
 
+pub spec fn has_a_plan(day: Day) -> Bool {
+  any legs: List<Leg> { all_kept(day, legs) }
+}
+
 pub spec fn is_allowed(day: Day, leg: Leg) -> Bool {
   match leg.way {
     :road(rig) => is_driven(day, leg, rig) and fits(day, leg, rig) and takes_its_time(day, leg)

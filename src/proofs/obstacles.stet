@@ -1,0 +1,202 @@
+// Why a day that has a plan has no obstacle. In any plan a mover's trips don't overlap, and it gets
+// from each to the next by drives alone, which add up to a route.
+part of obstacles
+
+spec fn covers(outfits: [Outfit], day: Day, id: MoverId) -> Bool {
+  if rules.can_go_by_road(day, id) {
+    any outfit in outfits { fleet.has_room_for(outfit, day, id) }
+  }
+}
+
+spec fn is_apart(one: Trip, other: Trip) -> Bool {
+  one.lands <= other.launches or other.lands <= one.launches
+}
+
+spec fn are_apart(trips: [Trip]) -> Bool {
+  every second in 0..trips.size {
+    every first in 0..second { is_apart(trips[first], trips[second]) }
+  }
+}
+
+// The mover's trips lie within its hours, and no two of them overlap.
+spec fn has_clear_diary(day: Day, id: MoverId) -> Bool {
+  day.movers.get(Int(id)) is some(mover)
+    and mover.earliest <= mover.latest
+    and (every trip in day.trips {
+      if trip.aboard.has(id) {
+        mover.earliest <= trip.launches and trip.lands <= mover.latest
+      }
+    })
+    and every second in 0..day.trips.size {
+      every first in 0..second {
+        if day.trips[first].aboard.has(id) and day.trips[second].aboard.has(id) {
+          is_apart(day.trips[first], day.trips[second])
+        }
+      }
+    }
+}
+
+spec fn is_set_down(day: Day, id: MoverId, place: PlaceId, time: Int) -> Bool {
+  (day.movers.get(Int(id)) is some(mover) and mover.start == place and mover.earliest == time)
+    or any trip in day.trips {
+      trip.aboard.has(id) and trip.to == place and trip.lands == time
+    }
+}
+
+spec fn is_due(day: Day, id: MoverId, place: PlaceId, time: Int) -> Bool {
+  (day.movers.get(Int(id)) is some(mover) and mover.overnight == place and mover.latest == time)
+    or any trip in day.trips {
+      trip.aboard.has(id) and trip.from == place and trip.launches == time
+    }
+}
+
+spec fn is_ashore(day: Day, id: MoverId, from: Int, until: Int) -> Bool {
+  every trip in day.trips {
+    if trip.aboard.has(id) { trip.lands <= from or until <= trip.launches }
+  }
+}
+
+// The transfer leads from one of the mover's appointments to the next.
+spec fn is_needed(day: Day, id: MoverId, transfer: Transfer) -> Bool {
+  is_set_down(day, id, transfer.from, transfer.free_at)
+    and is_due(day, id, transfer.to, transfer.due_at)
+    and transfer.free_at <= transfer.due_at
+    and is_ashore(day, id, transfer.free_at, transfer.due_at)
+}
+
+spec fn can_get(day: Day, id: MoverId, from: PlaceId, to: PlaceId, minutes: Int) -> Bool {
+  can_drive(day.map.roads, Int(from), Int(to), minutes)
+    and (from == to or rules.can_go_by_road(day, id))
+}
+
+spec fn is_possible(day: Day, id: MoverId, transfer: Transfer) -> Bool {
+  can_get(day, id, transfer.from, transfer.to, transfer.due_at - transfer.free_at)
+}
+
+proof fn what_a_plan_shows(day: Day, id: MoverId) {
+  require Int(id) < day.movers.size
+  claim if has_a_plan(day) { has_clear_diary(day, id) }
+  claim every transfer: Transfer {
+    if has_a_plan(day) and is_needed(day, id, transfer) { is_possible(day, id, transfer) }
+  } by {
+    prove every legs: List<Leg> {
+      if rules.all_kept(day, legs) { is_possible(day, id, transfer) }
+    } by {
+      transfer_is_made(day, legs, id, transfer)
+    }
+  }
+
+  prove every legs: List<Leg> {
+    if rules.all_kept(day, legs) { has_clear_diary(day, id) }
+  } by {
+    diary_is_clear(day, legs, id)
+  }
+}
+
+// The position of the leg that runs a trip.
+spec fn leg_of(day: Day, legs: [Leg], trip: Int) -> Int {
+  opaque
+
+  require 0 <= trip < day.trips.size, rules.all_kept(day, legs)
+  claim 0 <= result < legs.size
+    and legs[result].way is :river(id)
+    and Int(id) == trip
+    and rules.is_as_booked(day, legs[result], id)
+
+  legs.find_where(leg => leg.way is :river(id) and Int(id) == trip) else 0
+}
+
+proof fn time_moves_on(day: Day, legs: [Leg], mover: Int, first: Int, second: Int) {
+  require 0 <= mover < day.movers.size, 0 <= first <= second <= legs.size, rules.all_kept(day, legs)
+  claim whereabouts(day, legs[..first], mover).since
+    <= whereabouts(day, legs[..second], mover).since
+
+  if first < second { time_moves_on(day, legs, mover, first, second - 1) }
+}
+
+proof fn diary_is_clear(day: Day, legs: [Leg], id: MoverId) {
+  require Int(id) < day.movers.size, rules.all_kept(day, legs)
+  claim has_clear_diary(day, id)
+
+  time_moves_on(day, legs, Int(id), 0, legs.size)
+  prove every at, trip in day.trips {
+    if trip.aboard.has(id) {
+      day.movers[id].earliest <= trip.launches and trip.lands <= day.movers[id].latest
+    }
+  } by {
+    time_moves_on(day, legs, Int(id), 0, leg_of(day, legs, at))
+    time_moves_on(day, legs, Int(id), leg_of(day, legs, at) + 1, legs.size)
+  }
+
+  prove every second in 0..day.trips.size {
+    every first in 0..second {
+      if day.trips[first].aboard.has(id) and day.trips[second].aboard.has(id) {
+        is_apart(day.trips[first], day.trips[second])
+      }
+    }
+  } by {
+    one = leg_of(day, legs, first)
+    other = leg_of(day, legs, second)
+    time_moves_on(day, legs, Int(id), min(one, other) + 1, max(one, other))
+  }
+}
+
+proof fn transfer_is_made(day: Day, legs: [Leg], id: MoverId, transfer: Transfer) {
+  require Int(id) < day.movers.size, rules.all_kept(day, legs), is_needed(day, id, transfer)
+  claim is_possible(day, id, transfer)
+
+  landed = day.trips.find_where(
+    trip => trip.aboard.has(id) and trip.to == transfer.from and trip.lands == transfer.free_at
+  )
+  launching = day.trips.find_where(
+    trip => trip.aboard.has(id) and trip.from == transfer.to and trip.launches == transfer.due_at
+  )
+  first = if landed is some(trip) { leg_of(day, legs, trip) + 1 } else { 0 }
+  done = if launching is some(trip) { leg_of(day, legs, trip) } else { legs.size }
+  start = whereabouts(day, legs[..first], Int(id))
+  finish = whereabouts(day, legs[..done], Int(id))
+  prove start.place == transfer.from and start.since == transfer.free_at
+  prove rules.is_there(finish, transfer.to, transfer.due_at)
+  if done < first { time_moves_on(day, legs, Int(id), done + 1, first) }
+  drives_add_up(day, legs, id, first, done, transfer.due_at)
+}
+
+// A mover with no trip before `until` can only have gone by road.
+proof fn drives_add_up(day: Day, legs: [Leg], id: MoverId, first: Int, done: Int, until: Int) {
+  require Int(id) < day.movers.size, 0 <= first <= done <= legs.size, rules.all_kept(day, legs)
+
+  spec start = whereabouts(day, legs[..first], Int(id))
+  spec finish = whereabouts(day, legs[..done], Int(id))
+  claim if finish.since <= until and is_ashore(day, id, start.since, until) {
+    can_get(day, id, start.place, finish.place, until - start.since)
+  }
+
+  decreases done
+
+  if first == done or finish.since > until or not is_ashore(day, id, start.since, until) { return }
+  leg = legs[done - 1]
+  if not carries(leg, Int(id)) {
+    drives_add_up(day, legs, id, first, done - 1, until)
+    return
+  }
+
+  time_moves_on(day, legs, Int(id), first, done - 1)
+  prove leg.way is :road(_)
+  prove rules.can_go_by_road(day, id)
+  drives_add_up(day, legs, id, first, done - 1, leg.departs)
+  roads.routes_join(
+    day.map.roads,
+    Int(start.place),
+    Int(leg.from),
+    Int(leg.to),
+    leg.departs - start.since,
+    leg.arrives - leg.departs,
+  )
+  roads.more_time_will_do(
+    day.map.roads,
+    Int(start.place),
+    Int(leg.to),
+    leg.arrives - start.since,
+    until - start.since,
+  )
+}
