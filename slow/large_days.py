@@ -9,5 +9,5 @@ import days
 from program import plan
 
 for trips in [12, 20]:
-    delays = plan(f"an ordinary day of {trips} trips", days.ordinary_day(0, trips), effort=1)
+    delays = plan(f"an ordinary day of {trips} trips", days.ordinary_day(0, trips), effort=1).delays
     print(f"{trips} trips, {len(delays)} guests, longest wait {max(delay.waiting for delay in delays.values())} min")

@@ -1,7 +1,7 @@
 """Makes up days for the scripts in this folder."""
 import random
 
-from replay import clock, road_times
+from replay import Leg, clock, minutes, road_times
 
 
 def river_map(rng, landings, hotels):
@@ -116,6 +116,45 @@ def afloat_day(seed, trips):
     licenses = {key: day["staff"][0][key] for key in ["drives", "tows"]}
     day["staff"] = [member | licenses for member in day["staff"] if member["name"].startswith("Guide")]
     return day
+
+
+def punctual_day(seed, trips):
+    """Returns a day on which no guest need lose a minute, and the minutes of driving in one such plan.
+
+    That plan drives each party straight to its launch and straight home. A crew of one driver, truck
+    and trailer is added only when the others are busy, so the trips share them."""
+    day = ordinary_day(seed, trips)
+    times, jobs = road_times(day), []
+    for trip in day["trips"]:
+        launches, lands = minutes(trip["launches"]), minutes(trip["lands"])
+        hotels = sorted({party["start"] for party in day["guests"] if party["names"][0] in trip["people"]})
+        for hotel in hotels:
+            # The guides and rafts go with the first hotel's guests, from the base and back to it.
+            depot = "Base" if hotel == hotels[0] else hotel
+            out = times[depot, hotel] + times[hotel, trip["from"]]
+            back = times[trip["to"], hotel] + times[hotel, depot]
+            jobs += [Leg(launches - out, launches, depot, trip["from"]), Leg(lands, lands + back, trip["to"], depot)]
+
+    crews, driving = [], 0  # Each crew is where it last arrived, and when.
+    for job in sorted(jobs):
+        free = [(place, time) for place, time in crews if time + times[place, job.start] <= job.departs]
+        place = "Base"
+        if free:
+            place, time = min(free, key=lambda crew: times[crew[0], job.start])
+            crews.remove((place, time))
+        crews.append((job.end, job.arrives))
+        driving += times[place, job.start] + job.arrives - job.departs
+    driving += sum(times[place, "Base"] for place, _ in crews)
+
+    seats = 1 + max(len(trip["people"]) for trip in day["trips"])
+    day["staff"] = [{"name": each["name"], "start": "Base"} for each in day["staff"] if each["name"].startswith("Guide")]
+    day.update(trailers=[], vehicles=[])
+    for n in range(len(crews)):
+        truck, trailer = f"Truck {n}", f"Trailer {n}"
+        day["trailers"].append({"name": trailer, "raft_spaces": 3, "start": "Base"})
+        day["vehicles"].append({"name": truck, "seats": seats, "tows": [trailer], "start": "Base"})
+        day["staff"].append({"name": f"Driver {n}", "drives": [truck], "tows": [trailer], "start": "Base"})
+    return day, driving
 
 
 def odd_day(seed):

@@ -19,6 +19,13 @@ Step = namedtuple("Step", "leg activity note")
 Delay = namedtuple("Delay", "waiting detours")
 
 
+class Outcome(namedtuple("Outcome", "delays driving")):
+    """Each guest's Delay, by name, and the minutes of driving."""
+
+    def lost(self):
+        return sum(delay.waiting + delay.detours for delay in self.delays.values())
+
+
 def minutes(text):
     hours, mins = text.split(":")
     return int(hours) * 60 + int(mins)
@@ -61,7 +68,7 @@ def road_times(day):
 
 
 def check(day, output):
-    """Fails if the plan breaks a rule, or if two parts of it disagree. Returns each guest's Delay."""
+    """Fails if the plan breaks a rule, or if two parts of it disagree. Returns its Outcome."""
     known, times = everyone(day), road_times(day)
     summary, day_list, pages = split(output, known)
     trails = {name: follow(name, kind, entry, pages[name], day) for name, (kind, entry) in known.items()}
@@ -86,8 +93,9 @@ def check(day, output):
     check_day_list(known, day_list, drives, afloat)
 
     delays = {name: delay_of(trails[name], times) for name in known if known[name][0] == "guests"}
-    assert summary == summary_of(day, drives, delays), f"the summary is wrong: {summary}"
-    return delays
+    driving = sum(leg.arrives - leg.departs for leg, _ in drives)
+    assert summary == summary_of(day, drives, driving, delays), f"the summary is wrong: {summary}"
+    return Outcome(delays, driving)
 
 
 def split(output, known):
@@ -228,13 +236,12 @@ def delay_of(steps, times):
     return Delay(waiting, detours)
 
 
-def summary_of(day, drives, delays):
+def summary_of(day, drives, driving, delays):
     def tally(label, lengths):
         if not any(lengths):
             return f"{label}: none for any guest."
         return f"{label}: {sum(map(bool, lengths))} of {counted(len(lengths), 'guest')}, at most {duration(max(lengths))} each."
 
-    driving = sum(leg.arrives - leg.departs for leg, _ in drives)
     return [
         f"{counted(len(day['trips']), 'trip')}, {counted(len(drives), 'drive')}, {duration(driving)} of driving.",
         tally("Waiting", [delay.waiting for delay in delays.values()]),

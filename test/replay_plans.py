@@ -1,5 +1,10 @@
 #!/usr/bin/env python3
-"""Plans many days with the built program, $PROGRAM, and replays each plan as it's printed."""
+"""Plans many days with the built program, $PROGRAM, and replays each plan as it's printed.
+
+Nobody knows the best plans for the made-up days, so each kind has limits on the minutes that its
+guests lose and on the minutes of driving. They're a little above the worst that the search did with
+six different seeds, so a change that goes over one has made the plans worse.
+"""
 import json
 import pathlib
 import sys
@@ -8,16 +13,33 @@ sys.dont_write_bytecode = True
 import days
 from program import plan
 
+
+def expect_at_most(kind, outcomes, lost, driving):
+    totals = sum(each.lost() for each in outcomes), sum(each.driving for each in outcomes)
+    assert totals[0] <= lost and totals[1] <= driving, f"{kind}: {totals} minutes lost and driven"
+
+
 for path in sorted((pathlib.Path(__file__).parent.parent / "examples").glob("*.json")):
-    delays = plan(path.name, json.loads(path.read_text()), effort=2)
+    delays = plan(path.name, json.loads(path.read_text()), effort=2).delays
     assert max(delay.waiting for delay in delays.values()) <= 15, f"{path.name}: {delays}"
 
-for size, count in [(2, 40), (3, 20), (5, 4)]:
-    for seed in range(count):
-        plan(f"planted day {seed} of size {size}", days.planted_day(seed, size), effort=1)
+planted = [
+    plan(f"planted day {seed} of size {size}", days.planted_day(seed, size), effort=1)
+    for size, count in [(2, 40), (3, 20), (5, 4)] for seed in range(count)
+]
+expect_at_most("planted days", planted, lost=3700, driving=5500)
 
-for trips in [2, 4, 8]:
-    plan(f"an ordinary day of {trips} trips", days.ordinary_day(0, trips), effort=1)
+# A plan's quality varies by luck, and many small days even that out.
+small_days = [(seed, trips) for trips in [2, 3] for seed in range(1, 11)]
 
-for trips in [2, 3, 6]:
-    plan(f"{trips} trips with every driver afloat", days.afloat_day(0, trips), effort=3)
+ordinary = [
+    plan(f"ordinary day {seed} of {trips} trips", days.ordinary_day(seed, trips), effort=1)
+    for seed, trips in [(0, 2), (0, 4), (0, 8)] + small_days
+]
+expect_at_most("ordinary days", ordinary, lost=2600, driving=19500)
+
+afloat = [
+    plan(f"day {seed} of {trips} trips with every driver afloat", days.afloat_day(seed, trips), effort)
+    for effort, chosen in [(3, [(0, 2), (0, 3), (0, 6)]), (1, small_days)] for seed, trips in chosen
+]
+expect_at_most("days with every driver afloat", afloat, lost=8500, driving=21000)
