@@ -69,3 +69,70 @@ test "a damaged file is read or refused, without a panic" (position: u16, new_by
     return
   }
 }
+
+test "two trips can't share a name, and nobody's day can end before it starts" {
+  second = `{"name": "morning", "from": "Top", "to": "Bottom", "launches": "14:00", "lands": "15:00", "people": ["Gift"], "rafts": ["Red"]}`
+  expect complaint(`"trips": [`, "\"trips\": [{second}, ") == `two trips are named "Morning"`
+  expect complaint(`"name": "Gift"`, `"name": "Gift", "earliest": "20:01"`)
+    == "Gift: the latest time is before the earliest"
+}
+
+type Site = top | bottom | base
+type Morning = Int where 0 <= it <= 720
+type Evening = Int where 720 <= it <= 1440
+
+// The fields that every entry has, of which all but the start may be left out.
+data Stated { start: Site, overnight: Site?, earliest: Morning?, latest: Evening? }
+
+fn Stated.as_json(self) -> Text {
+  var fields = "\"start\": \"{@start.name}\""
+  if @overnight is some(site) { fields += ", \"overnight\": \"{site.name}\"" }
+  if @earliest is some(time) { fields += ", \"earliest\": \"{clock.format(time)}\"" }
+  if @latest is some(time) { fields += ", \"latest\": \"{clock.format(time)}\"" }
+  fields
+}
+
+// The proved check can only be as right as the limits that it's given.
+test "everyone and everything is read with its own places, hours, sizes and licenses" (
+  stated: [Stated; 5],
+  seats: Seats,
+  spaces: (u32, u32),
+  has_hitch: Bool,
+  may_drive: Bool,
+  may_tow: Bool,
+) {
+  hitch = if has_hitch { `"Cage"` } else { "" }
+  drives = if may_drive { `"Van"` } else { "" }
+  tows = if may_tow { `"Cage"` } else { "" }
+  day = load("""
+    \{"starts": "06:00", "ends": "20:00", "landings": ["top", "bottom"], "places": ["base"],
+     "roads": [], "trips": [],
+     "trailers": [\{"name": "Cage", "raft_spaces": {spaces.0}, {stated[0].as_json()}}],
+     "vehicles": [\{"name": "Van", "seats": {seats}, "raft_spaces": {spaces.1}, "tows": [{hitch}],
+       {stated[1].as_json()}}],
+     "staff": [\{"name": "Dube", "drives": [{drives}], "tows": [{tows}], {stated[2].as_json()}}],
+     "guests": [\{"names": ["Ann"], {stated[3].as_json()}}],
+     "rafts": [\{"names": ["Red"], {stated[4].as_json()}}]}
+    """)
+
+  (cage, van) = (mover(day, "Cage"), mover(day, "Van"))
+  roles: List<Role> = [
+    :trailer(spaces.0),
+    :vehicle(Vehicle { seats, raft_spaces: spaces.1, tows: [cage].filter(_ => has_hitch) }),
+    :staff([van].filter(_ => may_drive) + [cage].filter(_ => may_tow)),
+    :guest,
+    :raft,
+  ]
+
+  expect day.movers.size == 5
+  for at, name in ["Cage", "Van", "Dube", "Ann", "Red"] {
+    expect day.movers[mover(day, name)] == Mover {
+      name,
+      role: roles[at],
+      start: place(day, stated[at].start.name),
+      overnight: place(day, (stated[at].overnight else stated[at].start).name),
+      earliest: stated[at].earliest else 360,
+      latest: stated[at].latest else 1200,
+    }
+  }
+}

@@ -9,3 +9,11 @@ grep -q 'Leave .* here, for ' out
 
 "$PROGRAM" --help > out
 grep -q usage out
+
+# A plan that couldn't be written out mustn't pass for a whole one.
+if [ -w /dev/full ]; then
+  code=0
+  "$PROGRAM" "$examples/shuttle.json" > /dev/full 2> errors || code=$?
+  test "$code" = 3
+  grep -q 'the output is incomplete' errors
+fi
