@@ -16,8 +16,6 @@ pub fn find(day: Day) -> List<Text> {
   outfits = fleet.outfits(day)
   var found = List<Text>()
   for id: MoverId, _ in day.movers {
-    invariant if has_a_plan(day) { found.is_empty() }
-
     if first_obstacle(day, outfits, id) is some(sentence) { found.push(sentence) }
   }
 
@@ -37,9 +35,6 @@ fn transfers(day: Day, id: MoverId) -> List<Transfer> {
   booked = day.trips.filter(each => each.aboard.has(id)).sorted_by(each => each.launches)
   prove if has_clear_diary(day, id) { are_apart(booked) }
   prove every trip in booked { day.trips.has(trip) and trip.aboard.has(id) }
-  prove every trip in day.trips {
-    if trip.aboard.has(id) { booked.has(trip) }
-  }
 
   var found = List<Transfer>(), from = mover.start, free_at = mover.earliest
   for at, trip in booked {

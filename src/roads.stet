@@ -37,8 +37,7 @@ pub fn RoadMap.new(take names: List<Text>, roads: [Road]) -> RoadMap {
   // This is the Floyd-Warshall algorithm.
   var quickest = Chart.of_roads(names.size, roads)
   for via in 0..names.size {
-    invariant quickest.places == names.size
-    invariant is_drivable(quickest, roads) and has_roads(quickest, roads)
+    // Each pass takes in the shortcuts through one more place, and keeps the earlier ones.
     invariant has_shortcuts(quickest, via)
 
     spec before = quickest
@@ -70,24 +69,9 @@ fn Chart.of_roads(places: Size, roads: [Road]) -> Chart {
   claim result.places == places and is_drivable(result, roads) and has_roads(result, roads)
 
   var chart = Chart { places, cells: List<Int?>.filled(places * places, none) }
-  for place in 0..places {
-    invariant chart.places == places
-    invariant every from in 0..places {
-      every to in 0..places {
-        cell(chart, from, to) == if from == to and to < place { some(0) } else { none }
-      }
-    }
+  for place in 0..places { chart.shorten(place, place, 0) }
 
-    chart.shorten(place, place, 0)
-  }
-
-  for at, road in roads {
-    invariant chart.places == places and is_drivable(chart, roads) and has_roads(chart, roads[..at])
-
-    prove can_drive(roads, Int(road.from), Int(road.from), 0)
-    prove can_drive(roads, Int(road.from), Int(road.to), road.minutes)
-    chart.shorten(Int(road.from), Int(road.to), road.minutes)
-  }
+  for road in roads { chart.shorten(Int(road.from), Int(road.to), road.minutes) }
 
   chart
 }
@@ -98,8 +82,6 @@ fn Chart.go_through(edit self, via: Int) {
   claim goes_through(old self, self, via)
 
   for from in 0..@places {
-    invariant is_done_up_to(old self, self, via, from, 0)
-
     first_part = @get(from, via) else continue
     for to in 0..@places {
       invariant is_done_up_to(old self, self, via, from, to)

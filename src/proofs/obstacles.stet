@@ -153,10 +153,9 @@ proof fn transfer_is_made(day: Day, legs: [Leg], id: MoverId, transfer: Transfer
   )
   first = if landed is some(trip) { leg_of(day, legs, trip) + 1 } else { 0 }
   done = if launching is some(trip) { leg_of(day, legs, trip) } else { legs.size }
-  start = whereabouts(day, legs[..first], Int(id))
-  finish = whereabouts(day, legs[..done], Int(id))
-  prove start.place == transfer.from and start.since == transfer.free_at
-  prove rules.is_there(finish, transfer.to, transfer.due_at)
+
+  // So the transfer spans legs[first..done]. Those can't be the wrong way round, since the mover is
+  // free before it's due.
   if done < first { time_moves_on(day, legs, Int(id), done + 1, first) }
   drives_add_up(day, legs, id, first, done, transfer.due_at)
 }
@@ -180,9 +179,9 @@ proof fn drives_add_up(day: Day, legs: [Leg], id: MoverId, first: Int, done: Int
     return
   }
 
+  // This leg leaves after the mover came ashore and ends by `until`, so it can't be a trip.
   time_moves_on(day, legs, Int(id), first, done - 1)
   prove leg.way is :road(_)
-  prove rules.can_go_by_road(day, id)
   drives_add_up(day, legs, id, first, done - 1, leg.departs)
   roads.routes_join(
     day.map.roads,

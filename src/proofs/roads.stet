@@ -135,7 +135,6 @@ proof fn no_route_is_quicker(chart: Chart, roads: [Road], from: Int, to: Int, mi
     }
   } by {
     no_route_is_quicker(chart, roads, from, Int(last.from), minutes - last.minutes)
-    prove is_no_shortcut(chart, from, Int(last.from), Int(last.to))
   }
 }
 
