@@ -18,7 +18,8 @@
 4. Everyone and everything ends the day at its stated overnight place.
 5. Every trip goes downstream, on time, with its own people and rafts.
 6. No drive is quicker than the roads allow.
-7. My itinerary shows every leg that I'm on, and no other.
+7. My itinerary shows every leg that I'm on, once and in order, and no other. The summary and the
+   list under "The day" agree with the itineraries.
 
 ## Other rules
 - A plan is judged by its total. A minute of one guest's waiting or detours counts as four minutes of

@@ -52,12 +52,26 @@ check is proved to pass a plan only if:
 - everyone and everything leaves from where it last arrived, no sooner than it arrived, and is at its
   overnight place in time,
 - each trip runs at its times with its own people and rafts, and
-- no drive is quicker than the road time between its ends.
+- each drive has time enough for some chain of roads between its ends.
 
 It's proved to follow that a moving vehicle's driver was there beside it, that nobody misses a trip
-and that nobody is on two legs at once.
+and that nobody is on two legs at once. These are proved too:
+- **Road times.** The map has just the file's roads, with their times there and back, and the time
+  between two places is that of the quickest chain of them. The proof starts once the JSON is decoded.
+- **Itineraries.** The legs picked for an itinerary are just those that its owner is on, in order and
+  once each. They join up, from the start to the overnight place. The proof stops short of the text.
+- **"This day can't work."** The planner only gives that verdict if no plan could keep the rules
+  above. The reasons that it prints, and that it spots such a day at all, are only tested.
 
-Only tested: reading the file (which is where an upstream trip is refused), working out road times,
-the printed text, and that a plan is found and keeps waits short. On tiny days the search is compared
-with trying everything. On larger ones, a separate script follows the printed itineraries and checks
-the rules again.
+The proofs are about the day as it was read, and about runs that finish. They don't rule out a crash.
+
+Only tested:
+- **Reading the rest of the file:** seats, spaces, licenses, places, hours and trips. That's also
+  where an upstream trip is refused.
+- **The printed text.** A separate script follows the plans for some 200 made-up days, and checks the
+  rules again from the file. It reads every line: the summary, the list under "The day", and each
+  itinerary with its waits and notes.
+- **That a plan is found, and keeps waits short.** On tiny days with one guest, the search is compared
+  with trying everything. On days of two to four trips where no guest need lose a minute, it has to
+  do as well as a known plan, and guests may lose a tenth of a minute each on average. On tighter
+  days the best isn't known, so lost time and driving are only held near what the search gets now.
