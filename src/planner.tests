@@ -46,3 +46,34 @@ test "an impossible day is explained" {
   afloat = load(one_trip, [(`["Gift", "Ann"`, `["Dube", "Gift", "Ann"`)])
   expect plan_day(afloat, 100) fails :not_found(_)
 }
+
+// The van can't both drop the late trip's guests at 10:00 and meet the early trip's at 10:00.
+const two_hotels = `
+  {
+    "landings": ["Top", "Bottom"], "places": ["Base", "Hotel", "Lodge"],
+    "roads": [
+      {"from": "Base", "to": "Top", "minutes": 10}, {"from": "Top", "to": "Bottom", "minutes": 30},
+      {"from": "Bottom", "to": "Hotel", "minutes": 10}, {"from": "Hotel", "to": "Lodge", "minutes": 5}
+    ],
+    "vehicles": [{"name": "Van", "seats": 9, "start": "Base"}],
+    "rafts": [{"names": ["Red", "Blue"], "start": "Top", "overnight": "Bottom"}],
+    "staff": [{"name": "Dube", "drives": ["Van"], "start": "Base"}],
+    "guests": [
+      {"names": ["Ann", "Bo"], "start": "Top", "overnight": "Hotel"},
+      {"names": ["Cy", "Dev"], "start": "Top", "overnight": "Lodge"},
+      {"names": ["Xin", "Yara", "Zoe"], "start": "Base", "overnight": "Bottom"}
+    ],
+    "trips": [
+      {"name": "Early", "from": "Top", "to": "Bottom", "launches": "08:00", "lands": "10:00",
+       "people": ["Ann", "Bo", "Cy", "Dev"], "rafts": ["Red"]},
+      {"name": "Late", "from": "Top", "to": "Bottom", "launches": "10:00", "lands": "12:00",
+       "people": ["Xin", "Yara", "Zoe"], "rafts": ["Blue"]}
+    ]
+  }
+  `
+
+test "four guests don't wait to spare three, though they're bound for two hotels" {
+  plan = plan_day(load(two_hotels), 1000)
+  expect ["Ann", "Cy", "Zoe"].map(name => time_out(plan, name))
+    == ["08:00-10:10", "08:00-10:15", "09:20-12:00"]
+}
