@@ -1,3 +1,7 @@
+import random { Rng }
+import ./day { Day, Mover, Trip, TripId, Vehicle }
+import ./plan { Plan, Rig, trail }
+import ./roads { PlaceId, Road, RoadMap }
 import ./samples { draft_of, drive, load, one_trip, one_trip_legs }
 
 test "guests are fetched just in time, and taken home at once" {
@@ -64,4 +68,115 @@ fn van_times(early: [Str], late: [Str]) -> (Int, Int) {
 test "when one group has to wait, it's the smaller one" {
   expect van_times(["Ann"], ["Bo", "Cy"]) == (590, 630)
   expect van_times(["Ann", "Bo"], ["Cy"]) == (560, 600)
+}
+
+// A made-up day has some drives between two banks, each with a truck and a driver of its own. They
+// are tied together by the parties that ride on them, and to the clock by those parties' trips.
+const drive_count = 6
+const source = PlaceId(0)
+const west = PlaceId(1)
+const east = PlaceId(2)
+const mouth = PlaceId(3)
+
+data Sketch { day: Day, legs: List<Leg> = [] }
+
+fn Sketch.add_mover(edit self, take role: Role, start: PlaceId, overnight: PlaceId) -> MoverId {
+  @day.movers.push(Mover { name: "", role, start, overnight, earliest: 300, latest: 1200 })
+  MoverId(@day.movers.size - 1)
+}
+
+fn Sketch.add_drive(edit self, from: PlaceId, to: PlaceId, departs: Int) {
+  vehicle = @add_mover(:vehicle(Vehicle { seats: 99, raft_spaces: 0, tows: [] }), from, to)
+  driver = @add_mover(:staff([vehicle]), from, to)
+  way = plan.Way.road(Rig { vehicle, driver, trailer: none })
+  @legs.push(Leg { from, to, departs, arrives: departs + 10, way, aboard: [vehicle, driver] })
+}
+
+fn Sketch.add_trip(edit self, from: PlaceId, to: PlaceId, launches: Int, aboard: [MoverId]) {
+  (way, lands) = (plan.Way.river(TripId(@day.trips.size)), launches + 60)
+  @day.trips.push(Trip { name: "", from, to, launches, lands, aboard })
+  @legs.push(Leg { from, to, departs: launches, arrives: lands, way, aboard })
+}
+
+// A party takes some of the drives. It may come to them from a trip, and may go on to one.
+fn Sketch.add_party(edit self, edit rng: Rng) {
+  var taken: List<Int> = [rng.below(drive_count)]
+  for at in taken[0] + 1..drive_count {
+    if @legs[taken[taken.size - 1]].to == @legs[at].from and rng.chance(0.5) { taken.push(at) }
+  }
+
+  (first, last) = (@legs[taken[0]], @legs[taken[taken.size - 1]])
+  start = if rng.chance(0.5) { source } else { first.from }
+  overnight = if rng.chance(0.5) { mouth } else { last.to }
+  role: Role = if rng.chance(0.3) { :staff([]) } else { :guest }
+  var people = List<MoverId>()
+  for _ in 0..rng.between(1, 5) { people.push(@add_mover(role, start, overnight)) }
+  for at in taken { @legs[at].aboard.extend(people) }
+  if start == source {
+    @add_trip(source, first.from, first.departs - rng.between(60, 150), people)
+  }
+
+  if overnight == mouth {
+    @add_trip(last.to, mouth, last.arrives + rng.between(0, 90), people)
+  }
+}
+
+// Returns a day, and legs that keep its rules at some leisurely times.
+fn made_up_day(seed: Int) -> Sketch {
+  roads = [Road { from: west, to: east, minutes: 10 }, Road { from: east, to: west, minutes: 10 }]
+  map = RoadMap(["Source", "West", "East", "Mouth"], roads)
+  var sketch = Sketch { day: Day { map, movers: [], trips: [] } }, rng = random.new(seed)
+  for at in 0..drive_count {
+    (from, to) = if rng.chance(0.5) { (west, east) } else { (east, west) }
+    sketch.add_drive(from, to, 600 + 15 * at)
+  }
+
+  for _ in 0..rng.between(0, 12) { sketch.add_party(edit rng) }
+  sketch.legs.sort_by(leg => leg.departs)
+  sketch
+}
+
+// The minutes that all the guests are out, then those of the staff, and then how late things leave.
+fn burden(plan: Plan) -> (Int, Int, Int) {
+  var guests = 0, staff = 0
+  for id: MoverId, mover in plan.day.movers {
+    steps = trail(plan.legs, id)
+    minutes = steps[steps.size - 1].arrives - steps[0].departs
+    if mover.role is :guest { guests += minutes }
+    if mover.role is :staff(_) { staff += minutes }
+  }
+
+  (guests, staff, plan.legs.sum(leg => leg.departs))
+}
+
+// Moves each drive whose bit is set in `chosen`.
+fn shifted(timed: [Leg], chosen: Int, minutes: Int) -> List<Leg> {
+  var moved = copy timed, bits = chosen
+  for edit leg in moved {
+    if leg.way is :river(_) { continue }
+    if bits % 2 == 1 {
+      (leg.departs, leg.arrives) = (leg.departs + minutes, leg.arrives + minutes)
+    }
+
+    bits /= 2
+  }
+
+  moved
+}
+
+// Every rule on times is a least gap between two of them. So if any timetable is better, one is
+// that differs by just a minute, in one direction, on some set of drives.
+test "no other times for the same drives would be kinder to the guests, or else to the staff" {
+  sketch = made_up_day(each(0..300))
+  timed = legs(Problem(sketch.day), draft_of(sketch.legs))
+  least = burden(Plan.checked(sketch.day, timed))
+  for chosen in 1..(1 << drive_count) {
+    for minutes in [-1, 1] {
+      other = Plan.checked(sketch.day, shifted(timed, chosen, minutes)) catch :broken_trail(_) {
+        continue
+      }
+
+      expect least < burden(other)
+    }
+  }
 }
