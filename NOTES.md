@@ -25,6 +25,8 @@
 - A plan is judged by its total. A minute of one guest's waiting or detours counts as four minutes of
   driving, and a guest's change of vehicle as three minutes of waiting. So a small group may wait to
   spare a large one.
+- The drives are timed to cost the guests as few minutes as they can, in all. Within that the staff's
+  days are kept short, and then each drive leaves as soon as it can.
 - A guest's time between two of their own trips is reported as waiting, though no plan can shorten it.
 - A group of guests may be split among vehicles.
 - Guests never drive. Staff may drive and tow only what's listed for them, and a guide may drive

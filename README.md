@@ -71,6 +71,8 @@ Only tested:
 - **The printed text.** A separate script follows the plans for some 200 made-up days, and checks the
   rules again from the file. It reads every line: the summary, the list under "The day", and each
   itinerary with its waits and notes.
+- **That the drives are timed as well as they can be.** On 300 made-up days, no other times for the
+  same drives keep the guests out for less time in all.
 - **That a plan is found, and keeps waits short.** On tiny days with one guest, the search is compared
   with trying everything. On days of two to four trips where no guest need lose a minute, it has to
   do as well as a known plan, and guests may lose a tenth of a minute each on average. On tighter

@@ -4,6 +4,7 @@ import ./draft { Draft }
 import ./plan { Leg }
 import ./problem { Problem }
 import ./survey { Stay, Survey }
+import ./tug
 
 // What a minute costs. Being carried costs a little, so that nobody goes along for no reason.
 pub const guest_minute = 40
@@ -20,56 +21,24 @@ table change_cost(role: Role) -> Int {
   :vehicle(_) => 0
 }
 
-// Returns a departure for each move. Guests are fetched as late as they can be, and taken home as
-// early. Where those pull against each other, the drive with more guests has its way. Then the
-// staff's days are kept short in the same manner, and any other drive leaves as soon as it can.
+// Returns a departure for each move. The times keep the guests out for as few minutes as they can,
+// in all. Within that they do the same for the staff, and then each drive leaves as soon as it can.
 pub fn departures(problem: Problem, draft: Draft, survey: Survey) -> List<Int> {
   require survey.is_on_time()
 
-  pulls = pulls_on(problem, draft, survey)
-  var order = List.filled_by(pulls.size, position => position)
-  order.sort_by(position => (-pulls[position].guests.abs(), -pulls[position].staff.abs()))
-
-  var earliest = survey.departures.map(window => window.earliest)
-  var latest = survey.departures.map(window => window.latest)
-  for position in order {
-    pull = pulls[position]
-    toward_late = if pull.guests != 0 { pull.guests } else { pull.staff }
-    if toward_late == 0 or earliest[position] == latest[position] { continue }
-    if toward_late > 0 {
-      earliest[position] = latest[position]
-      for link in survey.links {
-        earliest[link.later] = max(earliest[link.later], earliest[link.earlier] + link.minutes)
-      }
-    } else {
-      latest[position] = earliest[position]
-      for link in reverse survey.links {
-        latest[link.earlier] = min(latest[link.earlier], latest[link.later] - link.minutes)
-      }
-    }
-  }
-
-  earliest
-}
-
-// How many people's days begin with a move, less the number whose days end with it.
-data Pull { guests: Int = 0, staff: Int = 0 }
-
-fn pulls_on(problem: Problem, draft: Draft, survey: Survey) -> List<Pull> {
-  var pulls = List.filled(draft.moves.size, Pull {})
+  // Everyone would like their first move to be late, and their last to be early.
+  var pulls = List.filled(draft.moves.size, 0)
   for id: MoverId, mover in problem.day.movers {
     if not mover.is_person() { continue }
     (first, last) = survey.first_and_last_moves(id) else continue
-    if mover.role is :guest {
-      pulls[first].guests += 1
-      pulls[last].guests -= 1
-    } else {
-      pulls[first].staff += 1
-      pulls[last].staff -= 1
-    }
+
+    // One guest outweighs all of the staff.
+    weight = if mover.role is :guest { problem.day.movers.size } else { 1 }
+    pulls[first] += weight
+    pulls[last] -= weight
   }
 
-  pulls
+  tug.settle(survey.departures, survey.links, pulls)
 }
 
 // A guest's cost runs from their first departure to their last arrival. Their time on the river is
