@@ -23,7 +23,8 @@ searches. On four cores, the default takes about 10 seconds for 5 trips and 5 mi
 same file and effort always give the same plan, so print every itinerary with the same effort.
 
 It exits with 0 for a plan, 1 if it has none (and says who is stranded), 2 for a mistake in the file
-or the command line, and 3 if its output was lost.
+or the command line, and 3 if its output was lost. A pipe that closes early, as with `| head`, ends it
+quietly with 141.
 
 ## The day's file
 It's JSON, as in [examples/shuttle.json](examples/shuttle.json), and `-` reads standard input. Times
