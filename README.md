@@ -17,6 +17,22 @@ Ann
   Overnight    Falls Hotel
 ```
 
+A driver's page also says who and what gets on and off, and who is aboard when they take over:
+
+```text
+Chipo
+  08:40-09:00  Gate -> Top  Drive Van + Flatbed
+                            Already aboard: Ann, Red
+                            At Gate: hitch Flatbed; load Blue; pick up Bo
+                            At Top: drop off Ann, Bo; unload Red, Blue; unhitch Flatbed
+```
+
+A raft counts as aboard the vehicle, whether that or its trailer carries it. So it's unloaded and
+loaded when it changes vehicles, even along with its trailer. And a raft that the page doesn't say to
+unload stays with the vehicle, so take it off a trailer that you unhitch.
+
+A guest's stop between their own trips is a "Break", which the summary doesn't count as waiting.
+
 The plan comes from a search that puts guests' time first and driving second. It may not be the best
 one, and a hard day may have a plan that it misses. `--effort N` (10 by default) sets how long it
 searches. On four cores, the default takes about 10 seconds for 5 trips and 5 minutes for 20. The

@@ -2,6 +2,7 @@
 import unicode
 import ./clock { Minute }
 import ./day { Day, MoverId }
+import ./loading
 import ./plan { Leg, Plan, Rig, trail }
 
 pub fn write(plan: Plan, id: MoverId) -> Text {
@@ -11,11 +12,17 @@ pub fn write(plan: Plan, id: MoverId) -> Text {
   for at, leg in legs {
     if at > 0 and legs[at - 1].arrives < leg.departs {
       since = legs[at - 1].arrives
-      action = if mover.is_person() { "Wait {duration(leg.departs - since)}" } else { "Stays here" }
+      action = match mover.role {
+        :guest if is_between_trips(legs, at) => "Break {duration(leg.departs - since)}"
+        :guest | :staff(_) => "Wait {duration(leg.departs - since)}"
+        :raft | :vehicle(_) | :trailer(_) => "Stays here"
+      }
+
       rows.push([period(since, leg.departs), day.place_name(leg.from), action])
     }
 
     rows.push([period(leg.departs, leg.arrives), route(day, leg), activity(day, leg, id)])
+    for note in loading_notes(plan, leg, id) { rows.push(["", "", note]) }
     if handover(plan, leg, id, legs.get(at + 1)) is some(note) { rows.push(["", "", note]) }
   }
 
@@ -24,6 +31,12 @@ pub fn write(plan: Plan, id: MoverId) -> Text {
     day.place_name(mover.overnight),
   ])
   "{mover.name}\n{indented(unicode.format_table(rows, []))}"
+}
+
+// Says whether the stop just before `legs[at]` comes after one mover's first trip and before their
+// last. For a guest, that's a break and not a wait.
+pub fn is_between_trips(legs: [Leg], at: Int) -> Bool {
+  legs[..at].any(leg => leg.way is :river(_)) and legs[at..].any(leg => leg.way is :river(_))
 }
 
 fn activity(day: Day, leg: Leg, id: MoverId) -> Text {
@@ -41,6 +54,54 @@ fn activity(day: Day, leg: Leg, id: MoverId) -> Text {
     :vehicle(_) => "Driven by {driver}"
     :trailer(_) => "Behind {vehicle}, driven by {driver}"
   }
+}
+
+// Tells a driver who and what is aboard when they take over, and gets on and off at each end.
+fn loading_notes(plan: Plan, leg: Leg, id: MoverId) -> List<Text> {
+  :road(rig) = leg.way else return []
+  if rig.driver != id { return [] }
+  day = plan.day
+  at = plan.legs.find(leg) else panic("an itinerary's legs are the plan's")
+  load = loading.of_drive(plan.legs, at)
+  aboard = names_of(day, load.already_aboard, id)
+  (on, off) = (names_of(day, load.getting_on, id), names_of(day, load.getting_off, id))
+
+  var notes = List<Text>()
+  if load.is_takeover {
+    notes.extend(labeled("Already aboard:", aboard.people + aboard.rafts))
+  }
+
+  at_start =
+    labeled("hitch", on.trailers) + labeled("load", on.rafts) + labeled("pick up", on.people)
+  at_end = labeled("drop off", off.people)
+    + labeled("unload", off.rafts)
+    + labeled("unhitch", off.trailers)
+  notes.extend(labeled("At {day.place_name(leg.from)}:", at_start, separator: "; "))
+  notes.extend(labeled("At {day.place_name(leg.to)}:", at_end, separator: "; "))
+  notes
+}
+
+data Names { people: List<Text> = [], rafts: List<Text> = [], trailers: List<Text> = [] }
+
+// Leaves out the driver, whose page this is for.
+fn names_of(day: Day, ids: [MoverId], driver: MoverId) -> Names {
+  var names = Names {}
+  for id in ids {
+    mover = day.movers[id]
+    match mover.role {
+      :guest | :staff(_) => if id != driver { names.people.push(mover.name) }
+      :raft => names.rafts.push(mover.name)
+      :trailer(_) => names.trailers.push(mover.name)
+      :vehicle(_) => panic("no vehicle carries another")
+    }
+  }
+
+  names
+}
+
+// Returns a list of one phrase, or an empty list if there's nothing to list.
+fn labeled(label: Str, items: [Text], separator: Str = ", ") -> List<Text> {
+  if items.is_empty() { [] } else { ["{label} {items.join(separator)}"] }
 }
 
 // Tells a driver who won't be on the vehicle's next drive who will need its keys.

@@ -18,15 +18,21 @@ test "a guest's page" {
     """
 }
 
-test "a driver's page shows the wait" {
+test "a driver's page shows the wait, and what gets on and off" {
   expect page("Dube") == """
     Dube
       08:30-08:40  Base -> Hotel    Drive Truck + Trailer
+                                    At Base: hitch Trailer; load Red, Blue; pick up Gift
       08:40-09:00  Hotel -> Top     Drive Truck + Trailer
+                                    At Hotel: pick up Ann, Bo
+                                    At Top: drop off Gift, Ann, Bo; unload Red, Blue
       09:00-10:20  Top -> Bottom    Drive Truck + Trailer
       10:20-12:00  Bottom           Wait 1 h 40 min
       12:00-13:10  Bottom -> Hotel  Drive Truck + Trailer
+                                    At Bottom: load Red, Blue; pick up Gift, Ann, Bo
+                                    At Hotel: drop off Ann, Bo
       13:10-13:20  Hotel -> Base    Drive Truck + Trailer
+                                    At Base: drop off Gift; unload Red, Blue; unhitch Trailer
       Overnight    Base
 
     """
@@ -76,6 +82,89 @@ test "a driver is told when someone else needs the vehicle, even if it comes bac
                                 Leave Van here, for Gift at 09:00
       08:10-10:00  Top          Wait 1 h 50 min
       10:00-10:10  Top -> Base  Drive Van
+      Overnight    Base
+
+    """
+}
+
+// Everyone ends where they start, so a test can send them there and back in any way.
+const there_and_back = `
+  {"landings": ["Top"], "places": ["Base"], "trips": [],
+   "roads": [{"from": "Base", "to": "Top", "minutes": 10}],
+   "trailers": [{"name": "Flatbed", "raft_spaces": 1, "start": "Base"}],
+   "vehicles": [{"name": "Van", "seats": 3, "raft_spaces": 1, "tows": ["Flatbed"], "start": "Base"},
+     {"name": "Jeep", "seats": 3, "raft_spaces": 1, "start": "Base"}],
+   "rafts": [{"names": ["Red"], "start": "Base"}],
+   "staff": [{"name": "Dube", "drives": ["Van", "Jeep"], "tows": ["Flatbed"], "start": "Base"},
+     {"name": "Gift", "drives": ["Van", "Jeep"], "tows": ["Flatbed"], "start": "Base"}],
+   "guests": [{"names": ["Ann"], "start": "Base"}]}
+  `
+
+test "a change of driver takes nobody off, not even the old driver" {
+  day = load(there_and_back)
+  plan = Plan.checked(day, [
+    drive(day, "08:00 Base 08:10 Top", "Van Dube Ann Gift Red Flatbed"),
+    drive(day, "08:10 Top 08:20 Base", "Van Gift Ann Dube Red Flatbed"),
+  ])
+  expect write(plan, mover(day, "Dube")) == """
+    Dube
+      08:00-08:10  Base -> Top  Drive Van + Flatbed
+                                At Base: hitch Flatbed; load Red; pick up Gift, Ann
+      08:10-08:20  Top -> Base  Ride in Van, driven by Gift
+      Overnight    Base
+
+    """
+  expect write(plan, mover(day, "Gift")) == """
+    Gift
+      08:00-08:10  Base -> Top  Ride in Van, driven by Dube
+      08:10-08:20  Top -> Base  Drive Van + Flatbed
+                                Already aboard: Dube, Ann, Red
+                                At Base: drop off Dube, Ann; unload Red; unhitch Flatbed
+      Overnight    Base
+
+    """
+}
+
+test "whoever goes elsewhere between a vehicle's drives gets off, and its driver takes over anew" {
+  day = load(there_and_back)
+  plan = Plan.checked(day, [
+    drive(day, "08:00 Base 08:10 Top", "Van Dube Ann Red"),
+    drive(day, "08:00 Base 08:10 Top", "Jeep Gift"),
+    drive(day, "08:10 Top 08:20 Base", "Jeep Gift Dube Ann"),
+    drive(day, "08:20 Base 08:30 Top", "Jeep Gift Dube Ann"),
+    drive(day, "08:30 Top 08:40 Base", "Van Dube Ann Red"),
+    drive(day, "08:30 Top 08:40 Base", "Jeep Gift"),
+  ])
+  expect write(plan, mover(day, "Dube")) == """
+    Dube
+      08:00-08:10  Base -> Top  Drive Van
+                                At Base: load Red; pick up Ann
+                                At Top: drop off Ann
+                                Leave Van here, for you at 08:30
+      08:10-08:20  Top -> Base  Ride in Jeep, driven by Gift
+      08:20-08:30  Base -> Top  Ride in Jeep, driven by Gift
+      08:30-08:40  Top -> Base  Drive Van
+                                Already aboard: Red
+                                At Top: pick up Ann
+                                At Base: drop off Ann; unload Red
+      Overnight    Base
+
+    """
+}
+
+test "a raft stays aboard the vehicle when the trailer is left behind" {
+  day = load(there_and_back, [(`"name": "Flatbed"`, `"name": "Flatbed", "overnight": "Top"`)])
+  plan = Plan.checked(day, [
+    drive(day, "08:00 Base 08:10 Top", "Van Dube Red Flatbed"),
+    drive(day, "08:10 Top 08:20 Base", "Van Dube Red"),
+  ])
+  expect write(plan, mover(day, "Dube")) == """
+    Dube
+      08:00-08:10  Base -> Top  Drive Van + Flatbed
+                                At Base: hitch Flatbed; load Red
+                                At Top: unhitch Flatbed
+      08:10-08:20  Top -> Base  Drive Van
+                                At Base: unload Red
       Overnight    Base
 
     """

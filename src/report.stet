@@ -1,6 +1,6 @@
 // The whole plan, as the office reads it: a summary, the day's legs, and then every itinerary.
 import ./day { Day, MoverId, Role }
-import ./itinerary { duration, period, rig_name, route }
+import ./itinerary { duration, is_between_trips, period, rig_name, route }
 import ./plan { Leg, Plan, trail }
 
 pub fn write(plan: Plan) -> Text {
@@ -51,14 +51,17 @@ fn tally(label: Str, minutes: [Int]) -> Text {
   }
 }
 
-// The minutes that someone spends standing between legs, and on the road beyond the quickest
-// routes.
+// The minutes that a guest spends standing between legs, apart from breaks, and on the road beyond
+// the quickest routes.
 pub data Delay { waiting: Int = 0, detours: Int = 0 }
 
 pub fn delay_of(plan: Plan, id: MoverId) -> Delay {
   legs = trail(plan.legs, id)
   var delay = Delay {}
-  for at in 1..legs.size { delay.waiting += legs[at].departs - legs[at - 1].arrives }
+  for at in 1..legs.size {
+    if not is_between_trips(legs, at) { delay.waiting += legs[at].departs - legs[at - 1].arrives }
+  }
+
   for drives in legs.split_where(leg => leg.way is :river(_)) {
     if drives.is_empty() { continue }
     quickest = plan.day.map.minutes(drives[0].from, drives[drives.size - 1].to)

@@ -69,6 +69,18 @@ pub fn drive(day: Day, route: Str, aboard: Str) -> Leg {
   }
 }
 
+pub fn on_the_river(day: Day, position: Int) -> Leg {
+  trip = day.trips[position]
+  Leg {
+    from: trip.from,
+    to: trip.to,
+    departs: trip.launches,
+    arrives: trip.lands,
+    way: :river(TripId(position)),
+    aboard: trip.aboard,
+  }
+}
+
 // The legs of a good plan for `one_trip`, made by hand.
 pub fn one_trip_legs(day: Day) -> List<Leg> {
   trip = day.trips[0]

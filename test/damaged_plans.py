@@ -28,17 +28,32 @@ def is_accepted(day, lines):
     return True
 
 
-# Zulu has nothing to do, and Ann has hours between two trips, so any plan has every kind of row.
+# Zulu has nothing to do, Ann has hours between two trips, and Dee lands before the only taxi that can
+# reach her starts work. It changes drivers on her way. So any plan has every kind of row.
 day = json.loads((pathlib.Path(__file__).parent.parent / "examples/shuttle.json").read_text())
 day["staff"].append({"name": "Zulu", "start": "Base"})
 day["trips"].append({
     "name": "Late run", "from": "Boiling Pot", "to": "Rapid 10", "launches": "15:00", "lands": "16:00",
     "people": ["Ann"], "rafts": ["Red"],
 })
+day["landings"].append("Rapid 25")
+day["places"] += ["Gate", "Camp"]
+day["roads"] += [{"from": "Rapid 25", "to": "Gate", "minutes": 10}, {"from": "Gate", "to": "Camp", "minutes": 10}]
+day["vehicles"].append({"name": "Taxi", "seats": 2, "start": "Rapid 25", "overnight": "Camp", "earliest": "11:20"})
+day["staff"] += [
+    {"name": "Tembo", "drives": ["Taxi"], "start": "Rapid 25", "overnight": "Gate", "latest": "11:30"},
+    {"name": "Moyo", "drives": ["Taxi"], "start": "Gate", "overnight": "Camp"},
+]
+day["guests"].append({"names": ["Dee"], "start": "Rapid 10", "overnight": "Camp"})
+day["rafts"].append({"names": ["Blue"], "start": "Rapid 10", "overnight": "Rapid 25"})
+day["trips"].append({
+    "name": "Lower run", "from": "Rapid 10", "to": "Rapid 25", "launches": "10:00", "lands": "11:00",
+    "people": ["Dee"], "rafts": ["Blue"],
+})
 
 output = run(day, effort=2).stdout
 replay.check(day, output)
-for row in ["People: ", "Rafts: ", "Leave ", "Wait ", "Stays here", "All day", "Behind ", "at most"]:
+for row in ["People: ", "Rafts: ", "Already aboard: ", "pick up ", "unload ", "Leave ", "Wait ", "Break ", "Stays here", "All day", "Behind ", "at most"]:
     assert row in output, f"the plan has no {row!r} to damage"
 
 lines = output.splitlines(keepends=True)

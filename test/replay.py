@@ -12,18 +12,21 @@ RIVER = "On the river: "
 
 Leg = namedtuple("Leg", "departs arrives start end")
 
-# A leg on an itinerary, with what it says to do, and the note below it or None.
-Step = namedtuple("Step", "leg activity note")
+# A leg on an itinerary, with what it says to do, and the lines below it.
+Step = namedtuple("Step", "leg activity notes")
 
-# The minutes that a guest spends standing about, and on the road beyond the quickest routes.
-Delay = namedtuple("Delay", "waiting detours")
+# The names that "The day" lists for a drive, in its order and without the driver.
+Load = namedtuple("Load", "people rafts trailers")
+
+# The minutes of a guest's "Wait" rows, of their "Break" rows, and on the road beyond the quickest routes.
+Delay = namedtuple("Delay", "waiting breaks detours")
 
 
 class Outcome(namedtuple("Outcome", "delays driving")):
     """Each guest's Delay, by name, and the minutes of driving."""
 
     def lost(self):
-        return sum(delay.waiting + delay.detours for delay in self.delays.values())
+        return sum(delay.waiting + delay.breaks + delay.detours for delay in self.delays.values())
 
 
 def minutes(text):
@@ -88,11 +91,11 @@ def check(day, output):
     }, "the trips differ"
     for (leg, vehicle), aboard in drives.items():
         check_drive(known, times, leg, vehicle, aboard)
+    loads = check_day_list(known, day_list, drives, afloat)
     for name in known:
-        check_notes(name, trails)
-    check_day_list(known, day_list, drives, afloat)
+        check_notes(name, trails, loads)
 
-    delays = {name: delay_of(trails[name], times) for name in known if known[name][0] == "guests"}
+    delays = {name: delay_of(pages[name], trails[name], times) for name in known if known[name][0] == "guests"}
     driving = sum(leg.arrives - leg.departs for leg, _ in drives)
     assert summary == summary_of(day, drives, driving, delays), f"the summary is wrong: {summary}"
     return Outcome(delays, driving)
@@ -119,6 +122,7 @@ def follow(name, kind, entry, rows, day):
     """Checks one itinerary's trail and its pauses, and returns its Steps."""
     place = entry["start"]
     time = minutes(entry.get("earliest", day.get("starts", "00:00")))
+    launches = [minutes(trip["launches"]) for trip in day["trips"] if name in trip["people"]]
     rows, steps = [re.split("  +", row.strip()) for row in rows], []
     while len(rows) > 1:
         pause = rows.pop(0) if len(rows[0]) == 3 and " -> " not in rows[0][1] else None
@@ -129,11 +133,14 @@ def follow(name, kind, entry, rows, day):
 
         expected = None
         if steps and time < leg.departs:
-            action = f"Wait {duration(leg.departs - time)}" if kind in ["staff", "guests"] else "Stays here"
+            is_break = kind == "guests" and launches and min(launches) < time < max(launches)
+            action = f"{'Break' if is_break else 'Wait'} {duration(leg.departs - time)}" if kind in ["staff", "guests"] else "Stays here"
             expected = [f"{clock(time)}-{clock(leg.departs)}", place, action]
         assert pause == expected, f"{name} has the pause {pause} in place of {expected}"
 
-        steps.append(Step(leg, activity, rows.pop(0)[0] if rows and len(rows[0]) == 1 else None))
+        steps.append(Step(leg, activity, []))
+        while rows and len(rows[0]) == 1:
+            steps[-1].notes.append(rows.pop(0)[0])
         place, time = leg.end, leg.arrives
     assert place == entry.get("overnight", entry["start"]), f"{name} ends at {place}"
     assert rows == [["Overnight" if steps else "All day", place]], f"{name}'s page ends with {rows}"
@@ -182,18 +189,42 @@ def check_drive(known, times, leg, vehicle, aboard):
         assert name == driver or activity == f"{wording[known[name][0]]} by {driver}", f"{name}: {activity}"
 
 
-def check_notes(name, trails):
-    """A driver who parts from a vehicle that will move again is told who takes it, and when."""
+def check_notes(name, trails, loads):
+    """A driver is told what gets on and off. One who parts from a vehicle that will move again is
+    then told who takes it, and when."""
     steps = trails[name]
-    for step, next_step in zip(steps, steps[1:] + [None]):
-        expected = None
+    for last_step, step, next_step in zip([None] + steps, steps, steps[1:] + [None]):
+        expected = []
         if step.activity.startswith("Drive "):
             vehicle = vehicle_of(step.activity)
+            expected = loading_notes(last_step, step, vehicle, trails, loads[step.leg, vehicle])
             later = [each for each in trails[vehicle] if each.leg.departs > step.leg.departs]
             if later and not is_on(next_step, later[0].leg, vehicle):
                 taker = later[0].activity.removeprefix("Driven by ")
-                expected = f"Leave {vehicle} here, for {'you' if taker == name else taker} at {clock(later[0].leg.departs)}"
-        assert step.note == expected, f"{name} has the note {step.note!r} in place of {expected!r}"
+                expected.append(f"Leave {vehicle} here, for {'you' if taker == name else taker} at {clock(later[0].leg.departs)}")
+        assert step.notes == expected, f"{name} has the notes {step.notes} in place of {expected}"
+
+
+def loading_notes(last_step, step, vehicle, trails, load):
+    legs = [None] + [each.leg for each in trails[vehicle]] + [None]
+    before, after = legs[legs.index(step.leg) - 1], legs[legs.index(step.leg) + 1]
+
+    def stays(name, first, second):
+        own = trails[name]
+        return any(is_on(a, first, vehicle) and is_on(b, second, vehicle) for a, b in zip(own, own[1:]))
+
+    def line(place, parts, first, second):
+        moved = [(verb, [name for name in names if not stays(name, first, second)]) for verb, names in parts]
+        text = "; ".join(f"{verb} {', '.join(names)}" for verb, names in moved if names)
+        return [f"At {place}: {text}"] if text else []
+
+    aboard = [name for name in load.people + load.rafts if stays(name, before, step.leg)]
+    drives_on = is_on(last_step, before, vehicle) and last_step.activity.startswith("Drive ")
+    return (
+        ([f"Already aboard: {', '.join(aboard)}"] if aboard and not drives_on else [])
+        + line(step.leg.start, [("hitch", load.trailers), ("load", load.rafts), ("pick up", load.people)], before, step.leg)
+        + line(step.leg.end, [("drop off", load.people), ("unload", load.rafts), ("unhitch", load.trailers)], step.leg, after)
+    )
 
 
 def is_on(step, leg, vehicle):
@@ -201,7 +232,8 @@ def is_on(step, leg, vehicle):
 
 
 def check_day_list(known, lines, drives, afloat):
-    """The list has each leg once, in order of time, with just those whose pages say they're on it."""
+    """The list has each leg once, in order of time, with just those whose pages say they're on it.
+    Returns the Load that it gives each leg and vehicle."""
     def entry(leg, title, names):
         people = sorted(name for name in names if known[name][0] in ["staff", "guests"])
         rafts = sorted(name for name in names if known[name][0] == "rafts")
@@ -213,27 +245,36 @@ def check_day_list(known, lines, drives, afloat):
         title = f"{aboard[driver].removeprefix('Drive ')}, driven by {driver}"
         expected.append(entry(leg, title, aboard.keys() - {driver}))
 
-    listed = []
+    listed, loads = [], {}
     for line in lines:
         if match := re.fullmatch(r"(\S+)  (.+?): (.+)", line):
             listed.append((read_leg(match[1], match[2]), match[3], []))
+            load = Load([], [], [])
+            if rig := re.fullmatch(r"(.+?)(?: \+ (.+))?, driven by .+", match[3]):
+                loads[listed[-1][0], rig[1]] = load
+                load.trailers.extend([rig[2]] if rig[2] else [])
         else:
             match = re.fullmatch(r" +(\w+): (.+)", line)
             assert match and listed, f"the day has the stray line {line!r}"
             listed[-1][2].append((match[1], sorted(match[2].split(", "))))
+            (load.people if match[1] == "People" else load.rafts).extend(match[2].split(", "))
     assert sorted(listed) == sorted(expected), f"the day and the pages differ: {[each for each in listed + expected if listed.count(each) != expected.count(each)]}"
     departures = [leg.departs for leg, _, _ in listed]
     assert departures == sorted(departures), "the day is out of order"
+    return loads
 
 
-def delay_of(steps, times):
-    waiting = sum(later.leg.departs - earlier.leg.arrives for earlier, later in zip(steps, steps[1:]))
+def delay_of(rows, steps, times):
+    def total(word):
+        lengths = re.findall(rf"  {word} (?:(\d+) h )?(\d+) min$", "\n".join(rows), re.MULTILINE)
+        return sum(60 * int(hours or 0) + int(mins) for hours, mins in lengths)
+
     detours = 0
     for is_afloat, run in groupby(steps, lambda step: step.activity.startswith(RIVER)):
         legs = [step.leg for step in run]
         if not is_afloat:
             detours += sum(leg.arrives - leg.departs for leg in legs) - times[legs[0].start, legs[-1].end]
-    return Delay(waiting, detours)
+    return Delay(total("Wait"), total("Break"), detours)
 
 
 def summary_of(day, drives, driving, delays):

@@ -21,7 +21,7 @@ def expect_at_most(kind, outcomes, lost, driving):
 
 for path in sorted((pathlib.Path(__file__).parent.parent / "examples").glob("*.json")):
     delays = plan(path.name, json.loads(path.read_text()), effort=2).delays
-    assert max(delay.waiting for delay in delays.values()) <= 15, f"{path.name}: {delays}"
+    assert max(delay.waiting + delay.breaks for delay in delays.values()) <= 15, f"{path.name}: {delays}"
 
 planted = [
     plan(f"planted day {seed} of size {size}", days.planted_day(seed, size), effort=1)
