@@ -2,10 +2,13 @@
 import server/scenarios { CommandResult, run_command, start_command }
 import ./samples { edited, one_trip }
 
-fn with_day(edits: [(Str, Str)], scene: fn()) {
-  source = edited(one_trip, edits)
+fn with_file(source: Str, scene: fn()) {
   scenarios.run(main, autostart: false, files: [("day.json", source)], scene)
 }
+
+fn with_day(edits: [(Str, Str)], scene: fn()) { with_file(edited(one_trip, edits), scene) }
+
+fn printed(stdout: Str) -> CommandResult { CommandResult { exit_code: 0, stdout } }
 
 test "a day is planned from a file or from standard input, the same each time" with scenarios {
   with_day([], () => {
@@ -63,5 +66,339 @@ test "a reader that goes away ends the tool with 141" with scenarios {
     process = start_command("day.json --effort 1")
     process.close_output()
     expect process.wait_for_exit(1m) == 141
+  })
+}
+
+test "a driver is told whom to collect at each stop, in the day's order" with scenarios {
+  source = `
+    {
+      "starts": "06:00", "ends": "18:00", "landings": ["Top", "Bottom"], "places": ["Base", "Lodge", "Camp"],
+      "roads": [
+        {"from": "Base", "to": "Lodge", "minutes": 10},
+        {"from": "Lodge", "to": "Camp", "minutes": 10},
+        {"from": "Camp", "to": "Top", "minutes": 20},
+        {"from": "Top", "to": "Bottom", "minutes": 60},
+        {"from": "Bottom", "to": "Camp", "minutes": 50}
+      ],
+      "trailers": [{"name": "Flatbed", "raft_spaces": 2, "start": "Base"}],
+      "vehicles": [{"name": "Truck", "seats": 6, "tows": ["Flatbed"], "start": "Base"}],
+      "rafts": [{"names": ["Red", "Blue"], "start": "Base"}],
+      "staff": [
+        {"name": "Dube", "drives": ["Truck"], "tows": ["Flatbed"], "start": "Base"},
+        {"name": "Gift", "start": "Base"}
+      ],
+      "guests": [
+        {"names": ["Ann", "Bo"], "start": "Lodge"},
+        {"names": ["Cy"], "start": "Camp"}
+      ],
+      "trips": [{"name": "Morning", "from": "Top", "to": "Bottom", "launches": "09:00",
+        "lands": "10:00", "people": ["Cy", "Ann", "Gift", "Bo"], "rafts": ["Blue", "Red"]}]
+    }
+    `
+  with_file(source, () => {
+    expect run_command("day.json --for Dube") == printed("""
+      Dube
+        08:20-08:30  Base -> Lodge   Drive Truck + Flatbed
+                                     At Base: hitch Flatbed; load Red, Blue; pick up Gift
+        08:30-08:40  Lodge -> Camp   Drive Truck + Flatbed
+                                     At Lodge: pick up Ann, Bo
+        08:40-09:00  Camp -> Top     Drive Truck + Flatbed
+                                     At Camp: pick up Cy
+                                     At Top: drop off Gift, Ann, Bo, Cy; unload Red, Blue
+        09:00-10:00  Top -> Bottom   Drive Truck + Flatbed
+        10:00-10:50  Bottom -> Camp  Drive Truck + Flatbed
+                                     At Bottom: load Red, Blue; pick up Gift, Ann, Bo, Cy
+                                     At Camp: drop off Cy
+        10:50-11:00  Camp -> Lodge   Drive Truck + Flatbed
+                                     At Lodge: drop off Ann, Bo
+        11:00-11:10  Lodge -> Base   Drive Truck + Flatbed
+                                     At Base: drop off Gift; unload Red, Blue; unhitch Flatbed
+        Overnight    Base
+
+      """)
+  })
+}
+
+test "a driver who takes over is told who and what is already aboard" with scenarios {
+  source = `
+    {
+      "starts": "06:00", "ends": "18:00", "landings": ["Top", "Bottom"], "places": ["Base", "Gate"],
+      "roads": [
+        {"from": "Base", "to": "Gate", "minutes": 30},
+        {"from": "Gate", "to": "Top", "minutes": 20}
+      ],
+      "vehicles": [{"name": "Van", "seats": 4, "raft_spaces": 1, "start": "Base",
+        "overnight": "Top"}],
+      "rafts": [{"names": ["Red"], "start": "Base", "overnight": "Bottom"}],
+      "staff": [
+        {"name": "Dube", "drives": ["Van"], "start": "Base", "overnight": "Gate",
+         "latest": "08:40"},
+        {"name": "Chipo", "drives": ["Van"], "start": "Gate", "overnight": "Bottom",
+         "earliest": "08:40"}
+      ],
+      "guests": [
+        {"names": ["Ann"], "start": "Base", "overnight": "Bottom"},
+        {"names": ["Bo"], "start": "Gate", "overnight": "Bottom"}
+      ],
+      "trips": [{"name": "Morning", "from": "Top", "to": "Bottom", "launches": "09:00",
+        "lands": "12:00", "people": ["Chipo", "Ann", "Bo"], "rafts": ["Red"]}]
+    }
+    `
+  with_file(source, () => {
+    expect run_command("day.json --for Dube") == printed("""
+      Dube
+        08:10-08:40  Base -> Gate  Drive Van
+                                   At Base: load Red; pick up Ann
+                                   Leave Van here, for Chipo at 08:40
+        Overnight    Gate
+
+      """)
+
+    expect run_command("day.json --for Chipo") == printed("""
+      Chipo
+        08:40-09:00  Gate -> Top    Drive Van
+                                    Already aboard: Ann, Red
+                                    At Gate: pick up Bo
+                                    At Top: drop off Ann, Bo; unload Red
+        09:00-12:00  Top -> Bottom  On the river: Morning
+        Overnight    Bottom
+
+      """)
+  })
+}
+
+test "a raft that changes vehicles with its trailer is unloaded and loaded" with scenarios {
+  source = `
+    {
+      "starts": "06:00", "ends": "18:00", "landings": ["Top", "Bottom"], "places": ["Base", "Gate"],
+      "roads": [
+        {"from": "Base", "to": "Gate", "minutes": 30},
+        {"from": "Gate", "to": "Top", "minutes": 20}
+      ],
+      "trailers": [{"name": "Flatbed", "raft_spaces": 1, "start": "Base", "overnight": "Top"}],
+      "vehicles": [
+        {"name": "Van", "seats": 4, "tows": ["Flatbed"], "start": "Base", "overnight": "Gate",
+         "latest": "08:40"},
+        {"name": "Unimog", "seats": 4, "tows": ["Flatbed"], "start": "Gate", "overnight": "Top",
+         "earliest": "08:40"}
+      ],
+      "rafts": [{"names": ["Red"], "start": "Base", "overnight": "Bottom"}],
+      "staff": [{"name": "Dube", "drives": ["Van", "Unimog"], "tows": ["Flatbed"],
+        "start": "Base", "overnight": "Bottom"}],
+      "guests": [{"names": ["Ann"], "start": "Base", "overnight": "Bottom"}],
+      "trips": [{"name": "Morning", "from": "Top", "to": "Bottom", "launches": "09:00",
+        "lands": "12:00", "people": ["Dube", "Ann"], "rafts": ["Red"]}]
+    }
+    `
+  with_file(source, () => {
+    expect run_command("day.json --for Dube") == printed("""
+      Dube
+        08:10-08:40  Base -> Gate   Drive Van + Flatbed
+                                    At Base: hitch Flatbed; load Red; pick up Ann
+                                    At Gate: drop off Ann; unload Red; unhitch Flatbed
+        08:40-09:00  Gate -> Top    Drive Unimog + Flatbed
+                                    At Gate: hitch Flatbed; load Red; pick up Ann
+                                    At Top: drop off Ann; unload Red; unhitch Flatbed
+        09:00-12:00  Top -> Bottom  On the river: Morning
+        Overnight    Bottom
+
+      """)
+  })
+}
+
+test "the note on leaving a vehicle comes last" with scenarios {
+  source = `
+    {
+      "starts": "06:00", "ends": "18:00", "landings": ["Top", "Bottom"], "places": ["Base"],
+      "roads": [
+        {"from": "Base", "to": "Top", "minutes": 30},
+        {"from": "Top", "to": "Bottom", "minutes": 40}
+      ],
+      "vehicles": [{"name": "Van", "seats": 4, "raft_spaces": 1, "start": "Base",
+        "overnight": "Bottom"}],
+      "rafts": [{"names": ["Red"], "start": "Base", "overnight": "Bottom"}],
+      "staff": [
+        {"name": "Gift", "drives": ["Van"], "start": "Base", "overnight": "Bottom"},
+        {"name": "Dube", "drives": ["Van"], "start": "Top", "overnight": "Bottom",
+         "earliest": "10:00", "latest": "10:40"}
+      ],
+      "guests": [{"names": ["Ann"], "start": "Base", "overnight": "Bottom"}],
+      "trips": [{"name": "Morning", "from": "Top", "to": "Bottom", "launches": "09:00",
+        "lands": "12:00", "people": ["Gift", "Ann"], "rafts": ["Red"]}]
+    }
+    `
+  with_file(source, () => {
+    expect run_command("day.json --for Gift") == printed("""
+      Gift
+        08:30-09:00  Base -> Top    Drive Van
+                                    At Base: load Red; pick up Ann
+                                    At Top: drop off Ann; unload Red
+                                    Leave Van here, for Dube at 10:00
+        09:00-12:00  Top -> Bottom  On the river: Morning
+        Overnight    Bottom
+
+      """)
+  })
+}
+
+test "lunch between two trips doesn't hide another guest's wait" with scenarios {
+  source = `
+    {
+      "starts": "06:00", "ends": "18:00", "landings": ["Top", "Middle", "Bottom"], "places": ["Lodge"],
+      "roads": [{"from": "Lodge", "to": "Middle", "minutes": 30}],
+      "vehicles": [{"name": "Van", "seats": 4, "start": "Lodge", "overnight": "Middle"}],
+      "rafts": [{"names": ["Red"], "start": "Top", "overnight": "Bottom"}],
+      "staff": [
+        {"name": "Gift", "start": "Top", "overnight": "Bottom"},
+        {"name": "Dube", "drives": ["Van"], "start": "Lodge", "overnight": "Middle",
+         "latest": "12:40"}
+      ],
+      "guests": [
+        {"names": ["Ann"], "start": "Top", "overnight": "Bottom"},
+        {"names": ["Bo"], "start": "Lodge", "overnight": "Bottom"}
+      ],
+      "trips": [
+        {"name": "Morning", "from": "Top", "to": "Middle", "launches": "09:00", "lands": "11:30",
+         "people": ["Gift", "Ann"], "rafts": ["Red"]},
+        {"name": "Afternoon", "from": "Middle", "to": "Bottom", "launches": "13:00",
+         "lands": "15:00", "people": ["Gift", "Ann", "Bo"], "rafts": ["Red"]}
+      ]
+    }
+    `
+  with_file(source, () => {
+    expect run_command("day.json") == printed("""
+      2 trips, 1 drive, 30 min of driving.
+      Waiting: 1 of 2 guests, at most 20 min each.
+      Detours: none for any guest.
+
+      == The day ==
+
+      09:00-11:30  Top -> Middle: on the river, Morning
+                   People: Gift, Ann
+                   Rafts: Red
+      12:10-12:40  Lodge -> Middle: Van, driven by Dube
+                   People: Bo
+      13:00-15:00  Middle -> Bottom: on the river, Afternoon
+                   People: Gift, Ann, Bo
+                   Rafts: Red
+
+      == Staff ==
+
+      Gift
+        09:00-11:30  Top -> Middle     On the river: Morning
+        11:30-13:00  Middle            Wait 1 h 30 min
+        13:00-15:00  Middle -> Bottom  On the river: Afternoon
+        Overnight    Bottom
+
+      Dube
+        12:10-12:40  Lodge -> Middle  Drive Van
+                                      At Lodge: pick up Bo
+                                      At Middle: drop off Bo
+        Overnight    Middle
+
+      == Guests ==
+
+      Ann
+        09:00-11:30  Top -> Middle     On the river: Morning
+        11:30-13:00  Middle            Break 1 h 30 min
+        13:00-15:00  Middle -> Bottom  On the river: Afternoon
+        Overnight    Bottom
+
+      Bo
+        12:10-12:40  Lodge -> Middle   Ride in Van, driven by Dube
+        12:40-13:00  Middle            Wait 20 min
+        13:00-15:00  Middle -> Bottom  On the river: Afternoon
+        Overnight    Bottom
+
+      == Vehicles ==
+
+      Van
+        12:10-12:40  Lodge -> Middle  Driven by Dube
+        Overnight    Middle
+
+      == Rafts ==
+
+      Red
+        09:00-11:30  Top -> Middle     On the river: Morning
+        11:30-13:00  Middle            Stays here
+        13:00-15:00  Middle -> Bottom  On the river: Afternoon
+        Overnight    Bottom
+
+      """)
+  })
+}
+
+test "a guest's stops between their own trips are breaks, wherever they are" with scenarios {
+  source = `
+    {
+      "starts": "06:00", "ends": "18:00", "landings": ["Top", "Bottom"],
+      "roads": [{"from": "Top", "to": "Bottom", "minutes": 30}],
+      "vehicles": [{"name": "Van", "seats": 3, "raft_spaces": 1, "start": "Bottom",
+        "overnight": "Top"}],
+      "rafts": [{"names": ["Red"], "start": "Top", "overnight": "Bottom"}],
+      "staff": [{"name": "Dube", "drives": ["Van"], "start": "Bottom", "overnight": "Top",
+        "earliest": "11:15", "latest": "11:45"}],
+      "guests": [{"names": ["Ann"], "start": "Top", "overnight": "Bottom"}],
+      "trips": [
+        {"name": "First", "from": "Top", "to": "Bottom", "launches": "09:00", "lands": "11:00",
+         "people": ["Ann"], "rafts": ["Red"]},
+        {"name": "Second", "from": "Top", "to": "Bottom", "launches": "13:00", "lands": "15:00",
+         "people": ["Ann"], "rafts": ["Red"]}
+      ]
+    }
+    `
+  with_file(source, () => {
+    expect run_command("day.json") == printed("""
+      2 trips, 1 drive, 30 min of driving.
+      Waiting: none for any guest.
+      Detours: none for any guest.
+
+      == The day ==
+
+      09:00-11:00  Top -> Bottom: on the river, First
+                   People: Ann
+                   Rafts: Red
+      11:15-11:45  Bottom -> Top: Van, driven by Dube
+                   People: Ann
+                   Rafts: Red
+      13:00-15:00  Top -> Bottom: on the river, Second
+                   People: Ann
+                   Rafts: Red
+
+      == Staff ==
+
+      Dube
+        11:15-11:45  Bottom -> Top  Drive Van
+                                    At Bottom: load Red; pick up Ann
+                                    At Top: drop off Ann; unload Red
+        Overnight    Top
+
+      == Guests ==
+
+      Ann
+        09:00-11:00  Top -> Bottom  On the river: First
+        11:00-11:15  Bottom         Break 15 min
+        11:15-11:45  Bottom -> Top  Ride in Van, driven by Dube
+        11:45-13:00  Top            Break 1 h 15 min
+        13:00-15:00  Top -> Bottom  On the river: Second
+        Overnight    Bottom
+
+      == Vehicles ==
+
+      Van
+        11:15-11:45  Bottom -> Top  Driven by Dube
+        Overnight    Top
+
+      == Rafts ==
+
+      Red
+        09:00-11:00  Top -> Bottom  On the river: First
+        11:00-11:15  Bottom         Stays here
+        11:15-11:45  Bottom -> Top  On Van, driven by Dube
+        11:45-13:00  Top            Stays here
+        13:00-15:00  Top -> Bottom  On the river: Second
+        Overnight    Bottom
+
+      """)
   })
 }
