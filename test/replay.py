@@ -94,6 +94,8 @@ def check(day, output):
     loads = check_day_list(known, day_list, drives, afloat)
     for name in known:
         check_notes(name, trails, loads)
+        if known[name][0] == "vehicles":
+            obey_pages(name, known, trails, loads)
 
     delays = {name: delay_of(pages[name], trails[name], times) for name in known if known[name][0] == "guests"}
     driving = sum(leg.arrives - leg.departs for leg, _ in drives)
@@ -225,6 +227,43 @@ def loading_notes(last_step, step, vehicle, trails, load):
         + line(step.leg.start, [("hitch", load.trailers), ("load", load.rafts), ("pick up", load.people)], before, step.leg)
         + line(step.leg.end, [("drop off", load.people), ("unload", load.rafts), ("unhitch", load.trailers)], step.leg, after)
     )
+
+
+def obey_pages(vehicle, known, trails, loads):
+    """Takes a vehicle through its day, with each driver doing just what their own page says. It has
+    to carry what "The day" lists, and end empty and unhitched. This doesn't know what "stays aboard"
+    means, so it would also show a fault in that rule."""
+    aboard = set()
+
+    def obey(step, place, verbs):
+        for note in step.notes:
+            for part in note.removeprefix(f"At {place}: ").split("; ") if note.startswith(f"At {place}: ") else []:
+                if match := re.fullmatch(f"({verbs}) (.+)", part):
+                    names = set(match[2].split(", "))
+                    is_boarding = match[1] in ["hitch", "load", "pick up"]
+                    assert not names & aboard if is_boarding else names <= aboard, f"{vehicle} can't {part}"
+                    aboard.symmetric_difference_update(names)
+
+    drives = trails[vehicle]
+    for drive, next_drive in zip(drives, drives[1:] + [None]):
+        driver = drive.activity.removeprefix("Driven by ")
+        own = trails[driver] + [None]
+        at = [step and step.leg for step in own].index(drive.leg)
+
+        for note in own[at].notes:
+            if note.startswith("Already aboard: "):
+                found = {name for name in aboard - {driver} if known[name][0] != "trailers"}
+                assert set(note.removeprefix("Already aboard: ").split(", ")) == found, f"{driver} finds {found}"
+        aboard.add(driver)
+        obey(own[at], drive.leg.start, "hitch|load|pick up")
+        listed = {driver}.union(*loads[drive.leg, vehicle])
+        assert aboard == listed, f"{vehicle} leaves on {drive.leg} with {aboard} in place of {listed}"
+
+        # A driver gets out unless their own next row is in this vehicle, on its next drive.
+        obey(own[at], drive.leg.end, "drop off|unload|unhitch")
+        if not (next_drive and is_on(own[at + 1], next_drive.leg, vehicle)):
+            aboard.remove(driver)
+    assert not aboard, f"{vehicle} ends the day with {aboard}"
 
 
 def is_on(step, leg, vehicle):
