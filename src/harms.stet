@@ -1,8 +1,9 @@
 // What must never happen to the people who follow a plan, put from their side. These are proved of
 // every Plan, and would fail if the rules had a hole in them.
 import ./day { Day, MoverId }
-import ./plan { Leg, Plan, trail }
-import ./rules { carries, legs_of, role, whereabouts }
+import ./loading
+import ./plan { Leg, Plan, Rig, trail }
+import ./rules { are_in_a_row, carries, legs_of, role, whereabouts }
 
 // Whatever leg a vehicle is on, somebody who may drive it was standing beside it when it left.
 pub proof fn no_vehicle_drives_itself(plan: Plan, at: Int, vehicle: MoverId) {
@@ -98,4 +99,40 @@ proof fn legs_join_up(day: Day, legs: [Leg], mover: Int, done: Int) {
   }
 
   if done > 0 { legs_join_up(day, legs, mover, done - 1) }
+}
+
+// Take off what one drive lists as getting off, and put on what the vehicle's next lists as getting
+// on. That next drive then has just its own load, and nobody was to be collected who was aboard.
+pub proof fn nothing_is_left_behind_or_carried_off(
+  plan: Plan,
+  vehicle: MoverId,
+  first: Int,
+  second: Int,
+  id: MoverId,
+) {
+  require role(plan.day, vehicle) is some(:vehicle(_)), id != vehicle
+  require are_in_a_row(plan.legs, vehicle, first, second)
+
+  claim plan.legs[first].way is :road(first_rig)
+    and plan.legs[second].way is :road(second_rig)
+    and {
+      before = loading.of_drive(plan.legs, first, first_rig)
+      after = loading.of_drive(plan.legs, second, second_rig)
+      is_left_aboard = plan.legs[first].aboard.has(id) and not before.getting_off.has(id)
+      plan.legs[second].aboard.has(id) == (is_left_aboard or after.getting_on.has(id))
+        and not (is_left_aboard and after.getting_on.has(id))
+        and after.already_aboard.has(id) == is_left_aboard
+    }
+}
+
+// All that's on a vehicle's first drive is listed as getting on, and all on its last as getting
+// off.
+pub proof fn a_vehicle_starts_and_ends_empty(plan: Plan, at: Int, rig: Rig, id: MoverId) {
+  require 0 <= at < plan.legs.size, plan.legs[at].way == :road(rig)
+  require plan.legs[at].aboard.has(id), id != rig.vehicle
+
+  claim loading.of_drive(plan.legs, at, rig).getting_on.has(id)
+    or any earlier in 0..at { plan.legs[earlier].aboard.has(rig.vehicle) }
+  claim loading.of_drive(plan.legs, at, rig).getting_off.has(id)
+    or any later in at + 1..plan.legs.size { plan.legs[later].aboard.has(rig.vehicle) }
 }

@@ -117,3 +117,30 @@ pub spec fn has_unbroken_trail(day: Day, legs: [Leg], mover: Int) -> Bool {
       }
     }
 }
+
+// The mover is on both of these legs, and on none between them.
+pub spec fn are_in_a_row(legs: [Leg], mover: MoverId, first: Int, second: Int) -> Bool {
+  0 <= first < second < legs.size
+    and legs[first].aboard.has(mover)
+    and legs[second].aboard.has(mover)
+    and every between in first + 1..second { not legs[between].aboard.has(mover) }
+}
+
+// These are one of the vehicle's drives and its next, and also the mover's own two legs in a row.
+pub spec fn stays_aboard(
+  legs: [Leg],
+  vehicle: MoverId,
+  mover: MoverId,
+  first: Int,
+  second: Int,
+) -> Bool {
+  are_in_a_row(legs, vehicle, first, second) and are_in_a_row(legs, mover, first, second)
+}
+
+pub spec fn has_stayed(legs: [Leg], vehicle: MoverId, mover: MoverId, at: Int) -> Bool {
+  any last in 0..at { stays_aboard(legs, vehicle, mover, last, at) }
+}
+
+pub spec fn will_stay(legs: [Leg], vehicle: MoverId, mover: MoverId, at: Int) -> Bool {
+  any next in at + 1..legs.size { stays_aboard(legs, vehicle, mover, at, next) }
+}
