@@ -179,8 +179,9 @@ proof fn drives_add_up(day: Day, legs: [Leg], id: MoverId, first: Int, done: Int
     return
   }
 
-  // This leg leaves after the mover came ashore and ends by `until`, so it can't be a trip.
   time_moves_on(day, legs, Int(id), first, done - 1)
+
+  // This leg leaves after the mover came ashore and ends by `until`, so it can't be a trip.
   prove leg.way is :road(_)
   drives_add_up(day, legs, id, first, done - 1, leg.departs)
   roads.routes_join(
