@@ -2,9 +2,9 @@
 
 ## Open questions about the spec
 - **Should a driver be told to move a raft off a trailer that's being left?** A raft counts as aboard
-  the vehicle, so if it goes on with the same vehicle and its trailer doesn't, the page only says
-  "unhitch". The plan doesn't know which of the two carries a raft. A line could list the rafts that
-  have to stay with the vehicle.
+  the vehicle, so if it goes on with the same vehicle and its trailer doesn't, the page says "unhitch"
+  and nothing of the raft. A driver who takes that literally leaves the raft on the old trailer. The
+  plan doesn't know which of the two carries a raft, but a line could list those that have to go on.
 
 ## Rules that must always hold
 1. No vehicle moves without a driver who is in it, and who may drive it and tow its trailer.

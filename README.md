@@ -36,7 +36,10 @@ A guest's stop between their own trips is a "Break", which the summary doesn't c
 The plan comes from a search that puts guests' time first and driving second. It may not be the best
 one, and a hard day may have a plan that it misses. `--effort N` (10 by default) sets how long it
 searches. On four cores, the default takes about 10 seconds for 5 trips and 5 minutes for 20. The
-same file and effort always give the same plan, so print every itinerary with the same effort.
+same file and effort always give the same plan.
+
+A plan isn't saved, and `--for` plans the day again. So **hand out all pages from one run of the whole
+plan,** and all of them anew after any change to the file.
 
 It exits with 0 for a plan, 1 if it has none (and says who is stranded), 2 for a mistake in the file
 or the command line, and 3 if its output was lost. A pipe that closes early, as with `| head`, ends it
@@ -61,6 +64,9 @@ are written as `"07:30"`. A `?` marks what can be left out.
 Each trailer, vehicle, member of staff and group also has a `start` place, and an `overnight`? place,
 which is its start unless you say otherwise. Its own `earliest`? and `latest`? replace the day's hours.
 
+**Without `starts`, a transfer may leave at midnight,** if no trip sets its time. Loading takes no time
+in a plan, so put a margin in the road times, and rigging in the trip's.
+
 ## What's proved, and what's tested
 The search isn't proved. **Its plan is checked on every run,** before anything is printed, and that
 check is proved to pass a plan only if:
@@ -77,6 +83,11 @@ and that nobody is on two legs at once. These are proved too:
   between two places is that of the quickest chain of them. The proof starts once the JSON is decoded.
 - **Itineraries.** The legs picked for an itinerary are just those that its owner is on, in order and
   once each. They join up, from the start to the overnight place. The proof stops short of the text.
+- **What gets on and off.** Take off what's picked to get off after each drive, and put on what's picked
+  to get on before the next. Then each drive has exactly its own people, rafts and trailer, and each
+  vehicle starts and ends the day empty and unhitched. Just those get off whose own next leg isn't the
+  vehicle's next drive. The proof stops short of the text, so the lines' wording and order, leaving out
+  the driver's name, and when "Already aboard" is printed are only tested.
 - **"This day can't work."** The planner only gives that verdict if no plan could keep the rules
   above. The reasons that it prints, and that it spots such a day at all, are only tested.
 
@@ -87,7 +98,8 @@ Only tested:
   where an upstream trip is refused.
 - **The printed text.** A separate script follows the plans for some 200 made-up days, and checks the
   rules again from the file. It reads every line: the summary, the list under "The day", and each
-  itinerary with its waits and notes.
+  itinerary with its waits, breaks and notes. It has each driver do just what their own page says, and
+  compares the loads with "The day". It adds up the guests' "Wait" rows, and compares the summary.
 - **That the drives are timed as well as they can be.** On 300 made-up days, no other times for the
   same drives keep the guests out for less time in all.
 - **That a plan is found, and keeps waits short.** On tiny days with one guest, the search is compared
