@@ -1,10 +1,12 @@
 # Notes
 
 ## Open questions about the spec
-- **Should a driver be told to move a raft off a trailer that's being left?** A raft counts as aboard
-  the vehicle, so if it goes on with the same vehicle and its trailer doesn't, the page says "unhitch"
-  and nothing of the raft. A driver who takes that literally leaves the raft on the old trailer. The
-  plan doesn't know which of the two carries a raft, but a line could list those that have to go on.
+- **Should time spent loading count against a plan?** Plans are judged as before, so a stop only costs
+  what it costs the guests. With time to spare, a driver may be told to unhitch a trailer and hitch it
+  again later, where towing it along would be less work.
+- **Do a guest's minutes of getting on and off count against a plan?** They aren't waiting, and the
+  summary leaves them out. But they're the guest's time, so the search counts them. Otherwise it would
+  make a guest change vehicles just to fill a wait.
 
 ## Rules that must always hold
 1. No vehicle moves without a driver who is in it, and who may drive it and tow its trailer.
@@ -20,6 +22,10 @@
 8. If every driver does just what their own page says, each drive leaves with exactly the people,
    rafts and trailer that "The day" lists for it, and every vehicle ends the day empty and unhitched.
 9. The summary's waiting is just what the "Wait" rows on the guests' pages add up to, guest by guest.
+10. Every loading, unloading, rigging, briefing and derigging has its full time, with everyone and
+    everything that it needs there, within their own hours, and doing nothing else.
+11. A file with no `stop_minutes`, `rigging`, `briefing` or `derigging` gets the same drives, loads and
+    times as it did before there were such fields, and about as quickly.
 
 ## Other rules
 The owner has settled these:
@@ -27,12 +33,14 @@ The owner has settled these:
 - A detour counts against a plan as waiting does.
 - How many people a raft holds is the booking's affair, and isn't checked.
 - `starts` is optional. A transfer that no trip ties down leaves as early as everyone's hours allow.
-- For now, loading, hitching and changing trucks take no time, and a plan isn't saved.
+- For now, a plan isn't saved.
 
 What the pages say:
 - A person, raft or trailer *stays aboard* from one of a vehicle's drives to its next if those two
   drives are also its own two legs in a row. Otherwise it gets off after the one, or on before the
   other. So a change of driver alone takes nobody off, not even the old driver if they ride on.
+- But no raft stays aboard when the vehicle's trailer gets off, even if the vehicle has raft spaces of
+  its own. Hitching a trailer to a vehicle that had none takes no raft off.
 - Under each "Drive" row, and no other, come these lines, in this order. An empty part is left out,
   and so is a line with nothing to list.
   1. "Already aboard": the people and then the rafts that stayed aboard from the vehicle's last
@@ -41,15 +49,31 @@ What the pages say:
   3. What to drop off, unload and unhitch where it ends.
   4. For a driver who won't be on the vehicle's next drive, who takes it, and when.
 - Those lines list people and rafts in the order of "The day", and never name the page's owner.
-- A guest's stop between two legs is a "Break" if it's after their first trip and before their last,
-  wherever it is, and otherwise a "Wait". Staff always "Wait". The summary's "Waiting" leaves breaks
-  out of both its count of guests and its longest time. "Detours" counts those between trips too.
+- People's pages have rows for "Rigging", "Briefing" and "Derigging", with the trip's name. A driver's
+  has "Loading" and "Unloading", which follows all the lines under the drive. A passenger's has
+  "Getting on" and "Getting off". A row of no minutes is left out, and none of these is waiting.
+- Everywhere else, a drive's times are when it moves. The pages of things have no such rows.
+- A guest's time between two rows is a "Break" if it's after their first trip and before their last,
+  wherever it is, and otherwise a "Wait", even aboard at another's stop. Staff always "Wait". The
+  summary's "Waiting" leaves breaks out of both its count of guests and its longest time. "Detours"
+  counts those between trips too.
+
+What takes time:
+- A trip's guests are due when its briefing starts, and are free when it lands. Its staff and rafts are
+  due when the rigging starts, and are free after the derigging. With no rigging, the rafts are still
+  due when the briefing starts. A trip for which any of this is outside 00:00 to 24:00 is a mistake.
+- Each "At" line takes `people` once if it names anyone, `raft` for each raft, and `trailer` if it names
+  one. So a driver's own getting on or off takes no time.
+- A drive's loading ends as it leaves, and its unloading starts as it arrives. Both hold its vehicle,
+  driver, trailer and all its rafts. A passenger who gets on is needed for the last `people` minutes of
+  the loading, and one who gets off for the first `people` minutes of the unloading.
 
 How a day is read and planned:
-- A plan is judged by its total. A minute of one guest's waiting or detours counts as four minutes of
-  driving, and a guest's change of vehicle as three minutes of waiting. So a small group may wait to
-  spare a large one. Each person or thing on a drive, the vehicle included, adds a tenth to its cost.
-  A change of vehicle counts as two minutes of driving for staff, and five for a raft or a trailer.
+- A plan is judged by its total. A minute of one guest's waiting, detours or getting on and off counts
+  as four minutes of driving, and a guest's change of vehicle as three minutes of waiting. So a small
+  group may wait to spare a large one, and guides and rafts go ahead where that spares guests the
+  rigging. Each person or thing on a drive, the vehicle included, adds a tenth to its cost. A change of
+  vehicle counts as two minutes of driving for staff, and five for a raft or a trailer.
 - The drives are timed to cost the guests as few minutes as they can, in all. Within that the staff's
   days are kept short, and then each drive leaves as soon as it can.
 - A group of guests may be split among vehicles.
@@ -62,4 +86,5 @@ How a day is read and planned:
 - The day lies between two midnights, and a road takes from 1 minute to 24 hours.
 - People, rafts, vehicles and trailers all need different names. Names ignore case, and spaces at
   their ends, but are printed just as they were declared. An unknown field in the file is a mistake.
-- "This day can't work" is certain. "No plan was found" only means that the search failed.
+- "This day can't work" is certain. Its reasons go by when each is due and free, and by the roads, but
+  not by `stop_minutes`. "No plan was found" only means that the search failed.
