@@ -28,8 +28,8 @@ Chipo
 ```
 
 A raft counts as aboard the vehicle, whether that or its trailer carries it. So it's unloaded and
-loaded when it changes vehicles, even along with its trailer. And a raft that the page doesn't say to
-unload stays with the vehicle, so take it off a trailer that you unhitch.
+loaded when it changes vehicles, even along with its trailer. When a trailer is unhitched, every raft
+is unloaded, and those that go on are loaded again.
 
 A guest's stop between their own trips is a "Break", which the summary doesn't count as waiting.
 

@@ -116,8 +116,8 @@ pub proof fn nothing_is_left_behind_or_carried_off(
   claim plan.legs[first].way is :road(first_rig)
     and plan.legs[second].way is :road(second_rig)
     and {
-      before = loading.of_drive(plan.legs, first, first_rig)
-      after = loading.of_drive(plan.legs, second, second_rig)
+      before = loading.of_drive(plan.day, plan.legs, first, first_rig)
+      after = loading.of_drive(plan.day, plan.legs, second, second_rig)
       is_left_aboard = plan.legs[first].aboard.has(id) and not before.getting_off.has(id)
       plan.legs[second].aboard.has(id) == (is_left_aboard or after.getting_on.has(id))
         and not (is_left_aboard and after.getting_on.has(id))
@@ -131,8 +131,8 @@ pub proof fn a_vehicle_starts_and_ends_empty(plan: Plan, at: Int, rig: Rig, id: 
   require 0 <= at < plan.legs.size, plan.legs[at].way == :road(rig)
   require plan.legs[at].aboard.has(id), id != rig.vehicle
 
-  claim loading.of_drive(plan.legs, at, rig).getting_on.has(id)
+  claim loading.of_drive(plan.day, plan.legs, at, rig).getting_on.has(id)
     or any earlier in 0..at { plan.legs[earlier].aboard.has(rig.vehicle) }
-  claim loading.of_drive(plan.legs, at, rig).getting_off.has(id)
+  claim loading.of_drive(plan.day, plan.legs, at, rig).getting_off.has(id)
     or any later in at + 1..plan.legs.size { plan.legs[later].aboard.has(rig.vehicle) }
 }

@@ -62,7 +62,7 @@ fn loading_notes(plan: Plan, leg: Leg, id: MoverId) -> List<Text> {
   if rig.driver != id { return [] }
   day = plan.day
   at = plan.legs.find(leg) else panic("an itinerary's legs are the plan's")
-  load = loading.of_drive(plan.legs, at, rig)
+  load = loading.of_drive(day, plan.legs, at, rig)
   aboard = names_of(day, load.already_aboard, id)
   (on, off) = (names_of(day, load.getting_on, id), names_of(day, load.getting_off, id))
 

@@ -152,7 +152,7 @@ test "whoever goes elsewhere between a vehicle's drives gets off, and its driver
     """
 }
 
-test "a raft stays aboard the vehicle when the trailer is left behind" {
+test "a raft is unloaded and loaded again when the trailer is left, though the van has a space" {
   day = load(there_and_back, [(`"name": "Flatbed"`, `"name": "Flatbed", "overnight": "Top"`)])
   plan = Plan.checked(day, [
     drive(day, "08:00 Base 08:10 Top", "Van Dube Red Flatbed"),
@@ -162,10 +162,49 @@ test "a raft stays aboard the vehicle when the trailer is left behind" {
     Dube
       08:00-08:10  Base -> Top  Drive Van + Flatbed
                                 At Base: hitch Flatbed; load Red
-                                At Top: unhitch Flatbed
+                                At Top: unload Red; unhitch Flatbed
       08:10-08:20  Top -> Base  Drive Van
+                                At Top: load Red
                                 At Base: unload Red
       Overnight    Base
 
     """
+}
+
+test "a raft stays aboard when a trailer is hitched" {
+  day = load(there_and_back, [
+    (
+      `"Flatbed", "raft_spaces": 1, "start"`,
+      `"Flatbed", "raft_spaces": 1, "start": "Top", "overnight"`,
+    ),
+  ])
+  plan = Plan.checked(day, [
+    drive(day, "08:00 Base 08:10 Top", "Van Dube Red"),
+    drive(day, "08:10 Top 08:20 Base", "Van Dube Red Flatbed"),
+  ])
+  expect write(plan, mover(day, "Dube")) == """
+    Dube
+      08:00-08:10  Base -> Top  Drive Van
+                                At Base: load Red
+      08:10-08:20  Top -> Base  Drive Van + Flatbed
+                                At Top: hitch Flatbed
+                                At Base: unload Red; unhitch Flatbed
+      Overnight    Base
+
+    """
+}
+
+test "a raft comes off a trailer that another vehicle borrows in between" {
+  day = load(there_and_back, [(`"name": "Jeep"`, `"name": "Jeep", "tows": ["Flatbed"]`)])
+  plan = Plan.checked(day, [
+    drive(day, "08:00 Base 08:10 Top", "Van Dube Red Flatbed"),
+    drive(day, "08:00 Base 08:10 Top", "Jeep Gift"),
+    drive(day, "08:10 Top 08:20 Base", "Jeep Gift Flatbed"),
+    drive(day, "08:20 Base 08:30 Top", "Jeep Gift Flatbed"),
+    drive(day, "08:30 Top 08:40 Base", "Van Dube Red Flatbed"),
+    drive(day, "08:30 Top 08:40 Base", "Jeep Gift"),
+  ])
+  text = write(plan, mover(day, "Dube"))
+  expect text.contains("At Top: unload Red; unhitch Flatbed\n")
+  expect text.contains("At Top: hitch Flatbed; load Red\n")
 }

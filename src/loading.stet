@@ -1,5 +1,5 @@
 // Who and what gets on and off a vehicle at each of its drives.
-import ./day { MoverId }
+import ./day { Day, MoverId }
 import ./plan { Leg, Rig }
 import ./rules { has_stayed, will_stay }
 
@@ -12,44 +12,84 @@ pub data Loading {
 }
 
 // `legs[at]` is the drive, and `rig` is its rig.
-pub fn of_drive(legs: [Leg], at: Int, rig: Rig) -> Loading {
+pub fn of_drive(day: Day, legs: [Leg], at: Int, rig: Rig) -> Loading {
   require 0 <= at < legs.size, legs[at].way == :road(rig), legs[at].aboard.has(rig.vehicle)
 
   claim every id: MoverId {
-    result.already_aboard.has(id) == (id != rig.vehicle and has_stayed(legs, rig.vehicle, id, at))
+    result.already_aboard.has(id)
+      == (id != rig.vehicle and has_stayed(day, legs, rig.vehicle, id, at))
   }
 
   claim every id: MoverId {
     result.getting_on.has(id)
       == (legs[at].aboard.has(id)
         and id != rig.vehicle
-        and not has_stayed(legs, rig.vehicle, id, at))
+        and not has_stayed(day, legs, rig.vehicle, id, at))
   }
 
   claim every id: MoverId {
     result.getting_off.has(id)
       == (legs[at].aboard.has(id)
         and id != rig.vehicle
-        and not will_stay(legs, rig.vehicle, id, at))
+        and not will_stay(day, legs, rig.vehicle, id, at))
   }
 
-  (before, after) = (last_leg(legs, at, rig.vehicle), next_leg(legs, at, rig.vehicle))
   carried = legs[at].aboard.sorted().filter(id => id != rig.vehicle)
   prove every id: MoverId {
     carried.has(id) == (legs[at].aboard.has(id) and id != rig.vehicle)
   }
 
-  drives_on = before is some(last)
+  drives_on = last_leg(legs, at, rig.vehicle) is some(last)
     and last_leg(legs, at, rig.driver) == last
     and legs[last].way is :road(last_rig)
     and last_rig.driver == rig.driver
 
   Loading {
-    already_aboard: carried.filter(id => before is not none and last_leg(legs, at, id) == before),
-    getting_on: carried.filter(id => before is none or last_leg(legs, at, id) != before),
-    getting_off: carried.filter(id => after is none or next_leg(legs, at, id) != after),
+    already_aboard: carried.filter(id => not gets_on(day, legs, at, rig, id)),
+    getting_on: carried.filter(id => gets_on(day, legs, at, rig, id)),
+    getting_off: carried.filter(id => gets_off(day, legs, at, rig, id)),
     is_takeover: not drives_on,
   }
+}
+
+// Says whether a mover on the drive `legs[at]` has to get on before it.
+fn gets_on(day: Day, legs: [Leg], at: Int, rig: Rig, id: MoverId) -> Bool {
+  require 0 <= at < legs.size, legs[at].aboard.has(rig.vehicle)
+  claim result == not has_stayed(day, legs, rig.vehicle, id, at)
+
+  last = last_leg(legs, at, rig.vehicle) else return true
+  not stays_on(day, legs, id, last, at)
+}
+
+// Says whether a mover on the drive `legs[at]` has to get off after it.
+fn gets_off(day: Day, legs: [Leg], at: Int, rig: Rig, id: MoverId) -> Bool {
+  require 0 <= at < legs.size, legs[at].aboard.has(rig.vehicle)
+  claim result == not will_stay(day, legs, rig.vehicle, id, at)
+
+  next = next_leg(legs, at, rig.vehicle) else return true
+  not stays_on(day, legs, id, at, next)
+}
+
+// `first` and `second` are one of a vehicle's drives and its next. A plan doesn't say which rafts
+// are on the trailer, so all of them come off when it does.
+fn stays_on(day: Day, legs: [Leg], id: MoverId, first: Int, second: Int) -> Bool {
+  require 0 <= first < second < legs.size
+
+  if day.movers[id].role is :raft
+      and legs[first].way is :road(rig)
+      and rig.trailer is some(trailer)
+      and not goes_on(legs, trailer, first, second) {
+    return false
+  }
+
+  goes_on(legs, id, first, second)
+}
+
+fn goes_on(legs: [Leg], id: MoverId, first: Int, second: Int) -> Bool {
+  require 0 <= first < second < legs.size
+  claim result == rules.are_in_a_row(legs, id, first, second)
+
+  legs[first].aboard.has(id) and next_leg(legs, first, id) == second
 }
 
 // Returns the position of the mover's last leg before `legs[at]`.

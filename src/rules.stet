@@ -127,20 +127,28 @@ pub spec fn are_in_a_row(legs: [Leg], mover: MoverId, first: Int, second: Int) -
 }
 
 // These are one of the vehicle's drives and its next, and also the mover's own two legs in a row.
+// For a raft, the same has to be true of any trailer on the first of them.
 pub spec fn stays_aboard(
+  day: Day,
   legs: [Leg],
   vehicle: MoverId,
   mover: MoverId,
   first: Int,
   second: Int,
 ) -> Bool {
-  are_in_a_row(legs, vehicle, first, second) and are_in_a_row(legs, mover, first, second)
+  are_in_a_row(legs, vehicle, first, second)
+    and are_in_a_row(legs, mover, first, second)
+    and if role(day, mover) is some(:raft)
+        and legs[first].way is :road(rig)
+        and rig.trailer is some(trailer) {
+          are_in_a_row(legs, trailer, first, second)
+        }
 }
 
-pub spec fn has_stayed(legs: [Leg], vehicle: MoverId, mover: MoverId, at: Int) -> Bool {
-  any last in 0..at { stays_aboard(legs, vehicle, mover, last, at) }
+pub spec fn has_stayed(day: Day, legs: [Leg], vehicle: MoverId, mover: MoverId, at: Int) -> Bool {
+  any last in 0..at { stays_aboard(day, legs, vehicle, mover, last, at) }
 }
 
-pub spec fn will_stay(legs: [Leg], vehicle: MoverId, mover: MoverId, at: Int) -> Bool {
-  any next in at + 1..legs.size { stays_aboard(legs, vehicle, mover, at, next) }
+pub spec fn will_stay(day: Day, legs: [Leg], vehicle: MoverId, mover: MoverId, at: Int) -> Bool {
+  any next in at + 1..legs.size { stays_aboard(day, legs, vehicle, mover, at, next) }
 }

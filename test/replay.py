@@ -199,7 +199,7 @@ def check_notes(name, trails, loads):
         expected = []
         if step.activity.startswith("Drive "):
             vehicle = vehicle_of(step.activity)
-            expected = loading_notes(last_step, step, vehicle, trails, loads[step.leg, vehicle])
+            expected = loading_notes(last_step, step, vehicle, trails, loads)
             later = [each for each in trails[vehicle] if each.leg.departs > step.leg.departs]
             if later and not is_on(next_step, later[0].leg, vehicle):
                 taker = later[0].activity.removeprefix("Driven by ")
@@ -207,13 +207,17 @@ def check_notes(name, trails, loads):
         assert step.notes == expected, f"{name} has the notes {step.notes} in place of {expected}"
 
 
-def loading_notes(last_step, step, vehicle, trails, load):
+def loading_notes(last_step, step, vehicle, trails, loads):
+    load = loads[step.leg, vehicle]
     legs = [None] + [each.leg for each in trails[vehicle]] + [None]
     before, after = legs[legs.index(step.leg) - 1], legs[legs.index(step.leg) + 1]
 
     def stays(name, first, second):
         own = trails[name]
-        return any(is_on(a, first, vehicle) and is_on(b, second, vehicle) for a, b in zip(own, own[1:]))
+        goes_on = any(is_on(a, first, vehicle) and is_on(b, second, vehicle) for a, b in zip(own, own[1:]))
+        if goes_on and name in load.rafts:
+            return all(stays(trailer, first, second) for trailer in loads[first, vehicle].trailers)
+        return goes_on
 
     def line(place, parts, first, second):
         moved = [(verb, [name for name in names if not stays(name, first, second)]) for verb, names in parts]
@@ -243,6 +247,8 @@ def obey_pages(vehicle, known, trails, loads):
                     is_boarding = match[1] in ["hitch", "load", "pick up"]
                     assert not names & aboard if is_boarding else names <= aboard, f"{vehicle} can't {part}"
                     aboard.symmetric_difference_update(names)
+                    if match[1] == "unhitch":
+                        assert all(known[name][0] != "rafts" for name in aboard), f"a raft may be left on {names}"
 
     drives = trails[vehicle]
     for drive, next_drive in zip(drives, drives[1:] + [None]):
