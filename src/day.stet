@@ -41,7 +41,23 @@ pub data Trip {
   launches: Minute,
   lands: Minute,
   aboard: List<MoverId>,  // Its people and rafts.
-} where from < to, launches < lands
+  rigging: Allowance = 0,
+  briefing: Allowance = 0,
+  derigging: Allowance = 0,
+} where from < to, launches < lands, rigging + briefing <= launches, lands + derigging <= 24 * 60
+
+// The minutes that are allowed for a job.
+pub type Allowance = Int where 0 <= it <= 24 * 60
+
+// When someone or something on the trip has to be at its first landing.
+pub fn Trip.due_at(self, role: Role) -> Minute {
+  @launches - @briefing - if role is :guest { 0 } else { @rigging }
+}
+
+// When it can leave the last landing.
+pub fn Trip.free_at(self, role: Role) -> Minute {
+  if role is :guest { @lands } else { @lands + @derigging }
+}
 
 pub fn Mover.is_person(self) -> Bool { @role is :guest | :staff(_) }
 

@@ -4,7 +4,7 @@ import json { Json }
 import scan
 import unicode
 import ./clock
-import ./day { Day, Mover, MoverId, Role, Trip, Vehicle }
+import ./day { Allowance, Day, Mover, MoverId, Role, Trip, Vehicle }
 import ./roads { PlaceId, Road, RoadMap, RoadMinutes }
 
 pub data Mistake { message: Text }
@@ -62,6 +62,9 @@ data TripEntry {
   lands: Text,
   people: Names,
   rafts: Names,
+  rigging: Allowance = 0,
+  briefing: Allowance = 0,
+  derigging: Allowance = 0,
 }
 
 pub fn read(source: [u8]) -> Day {
@@ -206,8 +209,15 @@ fn Reader.read_trip(self, entry: TripEntry) -> Trip {
   (launches, lands) = (read_time(name, entry.launches), read_time(name, entry.lands))
   if lands <= launches { fail mistake(name, "it has to land after it launches") }
 
+  (rigging, briefing, derigging) = (entry.rigging, entry.briefing, entry.derigging)
+  if launches - briefing - rigging < 0 {
+    fail mistake(name, "its rigging or briefing would begin before 00:00")
+  }
+
+  if lands + derigging > 24 * 60 { fail mistake(name, "its derigging would end after 24:00") }
+
   aboard = @look_up(name, entry.people, :person) + @look_up(name, entry.rafts, :raft)
-  Trip { name, from, to, launches, lands, aboard }
+  Trip { name, from, to, launches, lands, aboard, rigging, briefing, derigging }
 }
 
 fn Reader.place(self, owner: Str, name: Str) -> PlaceId {

@@ -60,6 +60,26 @@ test "a wrong value or field is refused" {
     == `line 14: "staff[0].name": can't have control characters`
 }
 
+test "a trip's rigging, briefing and derigging are whole minutes" {
+  trip =
+    load(one_trip, [(`"lands"`, `"rigging": 1, "briefing": 2, "derigging": 3, "lands"`)]).trips[0]
+  expect (trip.rigging, trip.briefing, trip.derigging) == (1, 2, 3)
+
+  field = each("rigging", "briefing", "derigging")
+  expect complaint(`"lands"`, "\"{field}\": 0, \"lands\"") == "accepted"
+  value = each("-1", "1441", "1.5", `"5"`, "null", "true")
+  expect complaint(`"lands"`, "\"{field}\": {value}, \"lands\"").contains("trips[0].{field}")
+}
+
+test "they lie between the two midnights" {
+  expect complaint(`"lands"`, `"rigging": 500, "briefing": 40, "derigging": 720, "lands"`)
+    == "accepted"
+  expect complaint(`"lands"`, `"rigging": 500, "briefing": 41, "lands"`)
+    == "Morning: its rigging or briefing would begin before 00:00"
+  expect complaint(`"lands"`, `"derigging": 721, "lands"`)
+    == "Morning: its derigging would end after 24:00"
+}
+
 test "a damaged file is read or refused, without a panic" (position: u16, new_byte: u8?) {
   var source = copy one_trip.bytes
   at = Int(position) % source.size

@@ -45,11 +45,12 @@ fn transfers(day: Day, id: MoverId) -> List<Transfer> {
     invariant if at == 0 {
       from == mover.start and free_at == mover.earliest
     } else {
-      from == booked[at - 1].to and free_at == booked[at - 1].lands
+      from == booked[at - 1].to and free_at == booked[at - 1].free_at(mover.role)
     }
 
-    found.push(Transfer { from, free_at, to: trip.from, due_at: trip.launches, purpose: trip.name })
-    (from, free_at) = (trip.to, trip.lands)
+    due_at = trip.due_at(mover.role)
+    found.push(Transfer { from, free_at, to: trip.from, due_at, purpose: trip.name })
+    (from, free_at) = (trip.to, trip.free_at(mover.role))
   }
 
   found

@@ -33,3 +33,23 @@ test "nothing can carry someone or something that has to move" {
     (`"seats": 4`, `"seats": 4, "overnight": "Top"`),
   ]) == "Truck must be at Top by 20:00 for the night, but nobody may drive it."
 }
+
+test "staff and rafts are due for the rigging, and guests for the briefing" {
+  timed = (`"lands"`, `"rigging": 40, "briefing": 20, "lands"`)
+  expect first_with([timed, ("06:00", "07:30")]) == "none"
+  expect first_with([timed, ("06:00", "07:31")])
+    == "Red must be at Top by 08:00 for Morning, but can't leave Base until 07:31, and the drive takes 30 min."
+
+  expect first_with([timed, (`"start": "Hotel"`, `"start": "Hotel", "earliest": "08:20"`)])
+    == "none"
+  expect first_with([timed, (`"start": "Hotel"`, `"start": "Hotel", "earliest": "08:21"`)])
+    == "Ann must be at Top by 08:40 for Morning, but can't leave Hotel until 08:21, and the drive takes 20 min."
+}
+
+test "staff and rafts are free after the derigging, and guests at once" {
+  timed = (`"lands"`, `"derigging": 30, "lands"`)
+  guests_home = (`"start": "Hotel"`, `"start": "Hotel", "latest": "13:10"`)
+  expect first_with([timed, guests_home, ("20:00", "13:30")]) == "none"
+  expect first_with([timed, guests_home, ("20:00", "13:29")])
+    == "Red must be at Base by 13:29 for the night, but can't leave Bottom until 12:30, and the drive takes 60 min."
+}

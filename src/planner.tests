@@ -35,6 +35,13 @@ test "a small trailer goes twice, and the guests don't wait for that" {
   expect time_out(plan, "Ann") == "08:40-13:10"
 }
 
+test "guides and rafts go ahead to rig, and are fetched after the guests" {
+  timed = (`"lands"`, `"rigging": 60, "briefing": 15, "derigging": 150, "lands"`)
+  plan = plan_day(load(one_trip, [timed]), 1000)
+  expect time_out(plan, "Ann") == "08:25-13:10"
+  expect time_out(plan, "Gift") == "07:15-15:30"
+}
+
 test "a day with nothing to move needs no drives" {
   expect plan_day(load(`{"landings": [], "roads": [], "trips": []}`), 10).legs.is_empty()
 }

@@ -12,12 +12,14 @@ pub data Problem {
   day: Day,
   outfits: List<Outfit>,
   hours: SideTable<MoverId, Window>,  // When each mover leaves its start and ends its day.
+  has_allowances: Bool,               // Something takes time apart from driving and the river.
 }
 
 pub fn Problem.new(take day: Day) -> Problem {
   var hours = SideTable<MoverId, Window>.new()
   for id: MoverId, _ in day.movers { hours.push(hours_of(day, id)) }
-  Problem { outfits: fleet.outfits(day), hours, day }
+  has_allowances = day.trips.any(trip => trip.rigging + trip.briefing + trip.derigging > 0)
+  Problem { outfits: fleet.outfits(day), hours, has_allowances, day }
 }
 
 pub fn Problem.minutes(self, from: PlaceId, to: PlaceId) -> Int {
@@ -38,12 +40,12 @@ fn hours_of(day: Day, id: MoverId) -> Window {
   trips = day.trips.filter(trip => trip.aboard.has(id))
   if trips.min_by(trip => trip.launches) is some(first)
       and day.map.minutes(mover.start, first.from) is some(minutes) {
-    hours.wanted_from = first.launches - minutes
+    hours.wanted_from = first.due_at(mover.role) - minutes
   }
 
   if trips.max_by(trip => trip.lands) is some(last)
       and day.map.minutes(last.to, mover.overnight) is some(minutes) {
-    hours.wanted_by = last.lands + minutes
+    hours.wanted_by = last.free_at(mover.role) + minutes
   }
 
   hours

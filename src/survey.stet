@@ -15,6 +15,8 @@ pub data Stay {
   before: Int,  // and this is the number of moves at its end.
   from: PlaceId,
   to: PlaceId,
+  held: Int = 0,    // The first move keeps the mover busy for this long after it arrives,
+  needed: Int = 0,  // and the second needs it this long before it leaves.
 }
 
 // Move `later` leaves at least `minutes` after move `earlier` does.
@@ -36,6 +38,7 @@ pub fn Survey.new(problem: Problem, draft: Draft) -> Survey {
 // Surveys another draft of the same problem, and reuses this one's memory.
 pub fn Survey.update(edit self, problem: Problem, draft: Draft) {
   @follow_trails(problem, draft.moves)
+  if problem.has_allowances { @allow_time(problem, draft.moves) }
   @find_departures(problem, draft.moves)
 }
 
@@ -53,7 +56,7 @@ pub fn Survey.first_and_last_moves(self, mover: MoverId) -> (Int, Int)? {
   if stays.size == 1 { none } else { (stays[0].before, stays[stays.size - 1].after) }
 }
 
-// Returns the window from when a stay can begin to when it has to end.
+// Returns the window from when a stay's mover can be free to when it's needed.
 pub fn Survey.free_time(self, problem: Problem, draft: Draft, stay: Stay) -> Window {
   hours = problem.hours[stay.mover]
   opening = if stay.after < 0 {
@@ -63,7 +66,7 @@ pub fn Survey.free_time(self, problem: Problem, draft: Draft, stay: Stay) -> Win
   }
 
   closing = if stay.before == draft.moves.size { hours } else { @departures[stay.before] }
-  Window.spanning(opening, closing)
+  Window.spanning(opening, closing).narrowed(stay.held, stay.needed)
 }
 
 fn Survey.follow_trails(edit self, problem: Problem, moves: [Move]) {
@@ -107,6 +110,28 @@ fn Survey.follow_trails(edit self, problem: Problem, moves: [Move]) {
   }
 }
 
+fn Survey.allow_time(edit self, problem: Problem, moves: [Move]) {
+  for id: MoverId, mover in problem.day.movers {
+    for edit stay in @stays[id] {
+      if moves.get(stay.after)?.way is some(:river(trip)) {
+        stay.held = problem.day.trips[trip].free_at(mover.role) - problem.day.trips[trip].lands
+      }
+
+      if moves.get(stay.before)?.way is some(:river(trip)) {
+        stay.needed = problem.day.trips[trip].launches - problem.day.trips[trip].due_at(mover.role)
+      }
+
+      if stay.held + stay.needed == 0 or stay.after < 0 or stay.before == moves.size { continue }
+      first = @links.partition_point(link => link.later < stay.before)
+      edit link = @links[first..].first_where(each => each.earlier == stay.after)
+        else panic("a stay between two moves has a link")
+      crossing = problem.minutes(stay.from, stay.to)
+      link.minutes =
+        max(link.minutes, moves[stay.after].minutes + stay.held + crossing + stay.needed)
+    }
+  }
+}
+
 fn Survey.find_departures(edit self, problem: Problem, moves: [Move]) {
   @departures.clear()
   for move in moves {
@@ -121,8 +146,8 @@ fn Survey.find_departures(edit self, problem: Problem, moves: [Move]) {
     if stays.size == 1 { continue }
     (first, last) = (stays[0], stays[stays.size - 1])
     hours = problem.hours[id].narrowed(
-      problem.minutes(first.from, first.to),
-      moves[last.after].minutes + problem.minutes(last.from, last.to),
+      problem.minutes(first.from, first.to) + first.needed,
+      moves[last.after].minutes + last.held + problem.minutes(last.from, last.to),
     )
 
     postpone(edit @departures[first.before], moves[first.before], hours)

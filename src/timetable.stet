@@ -41,15 +41,17 @@ pub fn departures(problem: Problem, draft: Draft, survey: Survey) -> List<Int> {
   tug.settle(survey.departures, survey.links, pulls)
 }
 
-// A guest's cost runs from their first departure to their last arrival. Their time on the river is
-// the same in every plan, so only waits and detours make one plan cost them more than another.
+// A guest's cost runs from when they're first needed to when they're last free. Their trips are the
+// same in every plan, so only the time between those makes one plan cost them more than another.
 pub fn cost(problem: Problem, draft: Draft, survey: Survey) -> Int {
   times = departures(problem, draft, survey)
   var total = 0
   for id: MoverId, mover in problem.day.movers {
     total += change_cost(mover.role) * survey.stays[id].count(stay => is_change(draft, stay))
     if mover.role is :guest and survey.first_and_last_moves(id) is some((first, last)) {
-      total += guest_minute * (times[last] + draft.moves[last].minutes - times[first])
+      stays = survey.stays[id]
+      free_at = times[last] + draft.moves[last].minutes + stays[stays.size - 1].held
+      total += guest_minute * (free_at - (times[first] - stays[0].needed))
     }
   }
 
