@@ -1,5 +1,6 @@
 // One mover's day, written out for whoever has to follow it.
 import unicode
+import ./busy { Busy }
 import ./clock { Minute }
 import ./day { Day, MoverId }
 import ./loading
@@ -8,22 +9,25 @@ import ./plan { Leg, Plan, Rig, trail }
 pub fn write(plan: Plan, id: MoverId) -> Text {
   (day, legs) = (plan.day, trail(plan.legs, id))
   mover = day.movers[id]
+  times = times_shown(plan, id)
   var rows = List<List<Text>>()
   for at, leg in legs {
-    if at > 0 and legs[at - 1].arrives < leg.departs {
-      since = legs[at - 1].arrives
+    if at > 0 and times[at - 1].until < times[at].from {
+      (since, until) = (times[at - 1].until, times[at].from)
       action = match mover.role {
-        :guest if is_between_trips(legs, at) => "Break {duration(leg.departs - since)}"
-        :guest | :staff(_) => "Wait {duration(leg.departs - since)}"
+        :guest if is_between_trips(legs, at) => "Break {duration(until - since)}"
+        :guest | :staff(_) => "Wait {duration(until - since)}"
         :raft | :vehicle(_) | :trailer(_) => "Stays here"
       }
 
-      rows.push([period(since, leg.departs), day.place_name(leg.from), action])
+      rows.push([period(since, until), day.place_name(leg.from), action])
     }
 
+    rows.extend(jobs_before(day, leg, times[at].from))
     rows.push([period(leg.departs, leg.arrives), route(day, leg), activity(day, leg, id)])
     for note in loading_notes(plan, leg, id) { rows.push(["", "", note]) }
     if handover(plan, leg, id, legs.get(at + 1)) is some(note) { rows.push(["", "", note]) }
+    rows.extend(jobs_after(day, leg, times[at].until))
   }
 
   rows.push([
@@ -33,10 +37,57 @@ pub fn write(plan: Plan, id: MoverId) -> Text {
   "{mover.name}\n{indented(unicode.format_table(rows, []))}"
 }
 
+// Returns the time that each leg of a mover's trail takes up on its page. A thing's page only shows
+// when it moves.
+pub fn times_shown(plan: Plan, id: MoverId) -> List<Busy> {
+  var times = List<Busy>()
+  for at, leg in plan.legs {
+    if not leg.aboard.has(id) { continue }
+    times.push(
+      if plan.day.movers[id].is_person() {
+        busy.on_leg(plan.day, plan.legs, at, id)
+      } else {
+        Busy { from: leg.departs, until: leg.arrives }
+      }
+    )
+  }
+
+  times
+}
+
 // Says whether the stop just before `legs[at]` comes after one mover's first trip and before their
 // last. For a guest, that's a break and not a wait.
 pub fn is_between_trips(legs: [Leg], at: Int) -> Bool {
   legs[..at].any(leg => leg.way is :river(_)) and legs[at..].any(leg => leg.way is :river(_))
+}
+
+// The rows from when someone is needed for a leg until it leaves.
+fn jobs_before(day: Day, leg: Leg, needed_at: Minute) -> List<List<Text>> {
+  place = day.place_name(leg.from)
+  match leg.way {
+    :river(trip_id) => {
+      trip = day.trips[trip_id]
+      briefed_at = trip.launches - trip.briefing
+      job(needed_at, briefed_at, place, "Rigging: {trip.name}")
+        + job(max(needed_at, briefed_at), leg.departs, place, "Briefing: {trip.name}")
+    }
+    :road(_) => []
+  }
+}
+
+// The rows from when a leg arrives until someone is free.
+fn jobs_after(day: Day, leg: Leg, free_at: Minute) -> List<List<Text>> {
+  label = match leg.way {
+    :river(trip) => "Derigging: {day.trips[trip].name}"
+    :road(_) => return []
+  }
+
+  job(leg.arrives, free_at, day.place_name(leg.to), label)
+}
+
+// Returns a list of one row, or an empty list if the job takes no time.
+fn job(from: Minute, until: Minute, place: Str, label: Str) -> List<List<Text>> {
+  if from < until { [[period(from, until), "{place}", "{label}"]] } else { [] }
 }
 
 fn activity(day: Day, leg: Leg, id: MoverId) -> Text {

@@ -402,3 +402,124 @@ test "a guest's stops between their own trips are breaks, wherever they are" wit
       """)
   })
 }
+
+test "rigging, briefing and derigging have rows of their own, and aren't waiting" with scenarios {
+  source = `
+    {
+      "landings": ["Top", "Middle", "Bottom"], "roads": [],
+      "rafts": [{"names": ["Red"], "start": "Top", "overnight": "Bottom"}],
+      "staff": [{"name": "Gift", "start": "Top", "overnight": "Bottom"}],
+      "guests": [{"names": ["Ann"], "start": "Top", "overnight": "Bottom"}],
+      "trips": [
+        {"name": "Upper", "from": "Top", "to": "Middle", "launches": "09:00", "lands": "11:00",
+          "people": ["Gift", "Ann"], "rafts": ["Red"], "rigging": 30, "briefing": 20, "derigging": 5},
+        {"name": "Lower", "from": "Middle", "to": "Bottom", "launches": "12:30", "lands": "14:00",
+          "people": ["Gift", "Ann"], "rafts": ["Red"], "briefing": 10, "derigging": 15}
+      ]
+    }
+    `
+  with_file(source, () => {
+    expect run_command("day.json") == printed("""
+      2 trips, 0 drives, 0 min of driving.
+      Waiting: none for any guest.
+      Detours: none for any guest.
+
+      == The day ==
+
+      09:00-11:00  Top -> Middle: on the river, Upper
+                   People: Gift, Ann
+                   Rafts: Red
+      12:30-14:00  Middle -> Bottom: on the river, Lower
+                   People: Gift, Ann
+                   Rafts: Red
+
+      == Staff ==
+
+      Gift
+        08:10-08:40  Top               Rigging: Upper
+        08:40-09:00  Top               Briefing: Upper
+        09:00-11:00  Top -> Middle     On the river: Upper
+        11:00-11:05  Middle            Derigging: Upper
+        11:05-12:20  Middle            Wait 1 h 15 min
+        12:20-12:30  Middle            Briefing: Lower
+        12:30-14:00  Middle -> Bottom  On the river: Lower
+        14:00-14:15  Bottom            Derigging: Lower
+        Overnight    Bottom
+
+      == Guests ==
+
+      Ann
+        08:40-09:00  Top               Briefing: Upper
+        09:00-11:00  Top -> Middle     On the river: Upper
+        11:00-12:20  Middle            Break 1 h 20 min
+        12:20-12:30  Middle            Briefing: Lower
+        12:30-14:00  Middle -> Bottom  On the river: Lower
+        Overnight    Bottom
+
+      == Rafts ==
+
+      Red
+        09:00-11:00  Top -> Middle     On the river: Upper
+        11:00-12:30  Middle            Stays here
+        12:30-14:00  Middle -> Bottom  On the river: Lower
+        Overnight    Bottom
+
+      """)
+  })
+}
+
+const long_rigging = `
+  {
+    "starts": "06:00", "landings": ["Top", "Bottom"], "places": ["Base"],
+    "roads": [{"from": "Base", "to": "Top", "minutes": 10}],
+    "vehicles": [{"name": "Van", "seats": 4, "raft_spaces": 1, "start": "Base",
+      "overnight": "Top"}],
+    "rafts": [{"names": ["Red"], "start": "Base", "overnight": "Bottom"}],
+    "staff": [
+      {"name": "Dube", "drives": ["Van"], "start": "Base", "overnight": "Top"},
+      {"name": "Gift", "start": "Base", "overnight": "Bottom"}
+    ],
+    "guests": [{"names": ["Ann", "Bo"], "start": "Base", "overnight": "Bottom"}],
+    "trips": [{"name": "Run", "from": "Top", "to": "Bottom", "launches": "09:00", "lands": "11:00",
+      "people": ["Gift", "Ann", "Bo"], "rafts": ["Red"], "rigging": 45, "briefing": 15,
+      "derigging": 20}]
+  }
+  `
+
+test "the guide and the raft go ahead, to spare the guests the rigging" with scenarios {
+  with_file(long_rigging, () => {
+    expect run_command("day.json --for Dube") == printed("""
+      Dube
+        07:50-08:00  Base -> Top  Drive Van
+                                  At Base: load Red; pick up Gift
+                                  At Top: drop off Gift; unload Red
+        08:00-08:10  Top -> Base  Drive Van
+        08:10-08:35  Base         Wait 25 min
+        08:35-08:45  Base -> Top  Drive Van
+                                  At Base: pick up Ann, Bo
+                                  At Top: drop off Ann, Bo
+        Overnight    Top
+
+      """)
+  })
+}
+
+test "a guest who can't make the briefing is told when it starts" with scenarios {
+  late = (`["Ann", "Bo"], "start"`, `["Ann", "Bo"], "earliest": "08:36", "start"`)
+  with_file(edited(long_rigging, [late]), () => {
+    reason = "must be at Top by 08:45 for Run, but can't leave Base until 08:36, and the drive takes 10 min."
+    expect run_command("day.json") == CommandResult {
+      exit_code: 1,
+      stderr: "shuttles: this day can't work:\n  Ann {reason}\n  Bo {reason}\n",
+    }
+  })
+}
+
+test "rigging before midnight is a mistake in the file" with scenarios {
+  with_file(edited(long_rigging, [("09:00", "00:59")]), () => {
+    expect run_command("day.json") == CommandResult {
+      exit_code: 2,
+      stderr: "shuttles: Run: its rigging or briefing would begin before 00:00\n",
+    }
+  })
+}

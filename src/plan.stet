@@ -1,4 +1,5 @@
 // What a plan is, and the rules that it has to keep. Nothing here knows how plans are found.
+import ./busy
 import ./clock { Minute }
 import ./day { Day, MoverId, TripId }
 import ./roads { PlaceId }
@@ -29,6 +30,7 @@ pub type BrokenRule =
   | not_the_trip(Int)
   | trip_left_out(Int)
   | broken_trail(Int)
+  | rushed(Int)
 
 // Each mover's legs have to be listed in the order that it takes them.
 pub fn Plan.checked(take day: Day, take legs: List<Leg>) -> Plan {
@@ -52,6 +54,10 @@ pub fn Plan.checked(take day: Day, take legs: List<Leg>) -> Plan {
 
   for id: MoverId, _ in day.movers {
     if not is_unbroken(day, legs, id) { fail BrokenRule.broken_trail(Int(id)) }
+  }
+
+  for id: MoverId, _ in day.movers {
+    if not is_unhurried(day, legs, id) { fail BrokenRule.rushed(Int(id)) }
   }
 
   Plan { day, legs }
@@ -132,4 +138,20 @@ fn is_unbroken(day: Day, legs: [Leg], id: MoverId) -> Bool {
   }
 
   place == mover.overnight and time <= mover.latest
+}
+
+fn is_unhurried(day: Day, legs: [Leg], id: MoverId) -> Bool {
+  proved require Int(id) < day.movers.size
+  claim result == rules.has_full_time(day, legs, id)
+
+  mover = day.movers[id]
+  var free_at: Int = mover.earliest
+  for at, leg in legs {
+    if not leg.aboard.has(id) { continue }
+    time = busy.on_leg(day, legs, at, id)
+    if time.from < free_at or time.until > mover.latest { return false }
+    free_at = max(free_at, time.until)
+  }
+
+  true
 }

@@ -1,4 +1,4 @@
-import ./samples { drive, load, one_trip, one_trip_legs }
+import ./samples { drive, load, on_the_river, one_trip, one_trip_legs }
 
 // Checks the good plan against a day in which `before` has become `after`.
 fn check_other_day(before: Str, after: Str) {
@@ -70,4 +70,27 @@ test "a trail can't jump, overlap, run outside its hours or end in the wrong pla
     `"start": "Hotel"`,
     `"start": "Hotel", "overnight": "Base"`,
   ) fails :broken_trail(6)
+}
+
+test "rigging, briefing and derigging get their full time" {
+  // The movers are the trailer, the truck, two rafts, Dube, Gift and the guests.
+  expect check_other_day(`"lands"`, `"rigging": 1, "lands"`) fails :rushed(2)
+  expect check_other_day(`"lands"`, `"briefing": 1, "lands"`) fails :rushed(2)
+  expect check_other_day(`"lands"`, `"derigging": 1, "lands"`) fails :rushed(2)
+}
+
+test "they lie within the hours of those that they need, and of nobody else" {
+  source = `
+    {"starts": "08:10", "ends": "11:05", "landings": ["Top", "Bottom"], "roads": [],
+     "rafts": [{"names": ["Red"], "start": "Top", "overnight": "Bottom"}],
+     "guests": [{"names": ["Ann"], "start": "Top", "overnight": "Bottom",
+       "earliest": "08:40", "latest": "11:00"}],
+     "trips": [{"name": "Run", "from": "Top", "to": "Bottom", "launches": "09:00", "lands": "11:00",
+       "people": ["Ann"], "rafts": ["Red"], "rigging": 30, "briefing": 20, "derigging": 5}]}
+    `
+  legs = [on_the_river(load(source), 0)]
+  expect Plan.checked(load(source), legs) succeeds
+  expect Plan.checked(load(source, [("08:10", "08:11")]), legs) fails :rushed(0)
+  expect Plan.checked(load(source, [("11:05", "11:04")]), legs) fails :rushed(0)
+  expect Plan.checked(load(source, [("08:40", "08:41")]), legs) fails :rushed(1)
 }

@@ -51,15 +51,15 @@ fn tally(label: Str, minutes: [Int]) -> Text {
   }
 }
 
-// The minutes that a guest spends standing between legs, apart from breaks, and on the road beyond
+// The minutes that a guest spends idle between legs, apart from breaks, and on the road beyond
 // the quickest routes.
 pub data Delay { waiting: Int = 0, detours: Int = 0 }
 
 pub fn delay_of(plan: Plan, id: MoverId) -> Delay {
-  legs = trail(plan.legs, id)
+  (legs, times) = (trail(plan.legs, id), itinerary.times_shown(plan, id))
   var delay = Delay {}
   for at in 1..legs.size {
-    if not is_between_trips(legs, at) { delay.waiting += legs[at].departs - legs[at - 1].arrives }
+    if not is_between_trips(legs, at) { delay.waiting += times[at].from - times[at - 1].until }
   }
 
   for drives in legs.split_where(leg => leg.way is :river(_)) {

@@ -1,6 +1,6 @@
 // The rules in NOTES.md, stated for the prover. None of this runs. plan.stet has the check that
 // does, and is proved to agree with it, so keep the two apart.
-import ./day { Day, MoverId, Role, TripId }
+import ./day { Day, MoverId, Role, Trip, TripId }
 import ./plan { Leg, Rig }
 import ./roads { PlaceId, can_drive }
 
@@ -8,6 +8,7 @@ pub spec fn all_kept(day: Day, legs: [Leg]) -> Bool {
   (every leg in legs { is_allowed(day, leg) })
     and (every trip in 0..day.trips.size { is_run(legs, trip) })
     and (every mover in 0..day.movers.size { has_unbroken_trail(day, legs, mover) })
+    and (every id: MoverId { has_full_time(day, legs, id) })
 }
 
 pub spec fn has_a_plan(day: Day) -> Bool {
@@ -151,4 +152,59 @@ pub spec fn has_stayed(day: Day, legs: [Leg], vehicle: MoverId, mover: MoverId, 
 
 pub spec fn will_stay(day: Day, legs: [Leg], vehicle: MoverId, mover: MoverId, at: Int) -> Bool {
   any next in at + 1..legs.size { stays_aboard(day, legs, vehicle, mover, at, next) }
+}
+
+// All that each leg asks of the mover lies within its hours, and overlaps nothing else that it
+// does.
+pub spec fn has_full_time(day: Day, legs: [Leg], id: MoverId) -> Bool {
+  mover = day.movers.get(Int(id)) else return true
+  every at in 0..legs.size {
+    if legs[at].aboard.has(id) {
+      mover.earliest <= busy_from(day, legs, at, id)
+        and busy_until(day, legs, at, id) <= mover.latest
+        and every earlier in 0..at {
+          if legs[earlier].aboard.has(id) {
+            busy_until(day, legs, earlier, id) <= busy_from(day, legs, at, id)
+          }
+        }
+    }
+  }
+}
+
+// When a mover on `legs[at]` is first needed for it.
+pub spec fn busy_from(day: Day, legs: [Leg], at: Int, id: MoverId) -> Int {
+  require 0 <= at < legs.size
+
+  match legs[at].way {
+    :river(trip) => if day.trips.get(Int(trip)) is some(booked) {
+      due_for(day, booked, id)
+    } else {
+      0
+    }
+    :road(_) => legs[at].departs
+  }
+}
+
+// When it's free again.
+pub spec fn busy_until(day: Day, legs: [Leg], at: Int, id: MoverId) -> Int {
+  require 0 <= at < legs.size
+
+  match legs[at].way {
+    :river(trip) => if day.trips.get(Int(trip)) is some(booked) {
+      free_after(day, booked, id)
+    } else {
+      0
+    }
+    :road(_) => legs[at].arrives
+  }
+}
+
+// Guests have no part in the rigging or the derigging.
+pub spec fn due_for(day: Day, trip: Trip, id: MoverId) -> Int {
+  briefed_at = trip.launches - trip.briefing
+  if role(day, id) is some(:guest) { briefed_at } else { briefed_at - trip.rigging }
+}
+
+pub spec fn free_after(day: Day, trip: Trip, id: MoverId) -> Int {
+  if role(day, id) is some(:guest) { trip.lands } else { trip.lands + trip.derigging }
 }
