@@ -1,6 +1,7 @@
 // How long a leg keeps someone or something busy, counting the jobs before and after it.
 import ./day { Day, MoverId }
-import ./plan { Leg }
+import ./loading { gets_off, gets_on }
+import ./plan { Leg, Rig }
 import ./rules
 
 // In minutes since midnight. Until a plan is checked, these may lie outside the day.
@@ -8,6 +9,7 @@ pub data Busy { from: Int, until: Int }
 
 pub fn on_leg(day: Day, legs: [Leg], at: Int, id: MoverId) -> Busy {
   require 0 <= at < legs.size
+  require if legs[at].way is :road(rig) { legs[at].aboard.has(rig.vehicle) }
   claim result.from == rules.busy_from(day, legs, at, id)
   claim result.until == rules.busy_until(day, legs, at, id)
 
@@ -17,6 +19,30 @@ pub fn on_leg(day: Day, legs: [Leg], at: Int, id: MoverId) -> Busy {
       role = day.movers[id].role
       Busy { from: day.trips[trip].due_at(role), until: day.trips[trip].free_at(role) }
     }
-    :road(_) => Busy { from: leg.departs, until: leg.arrives }
+    :road(rig) if is_passenger(day, rig, id) => Busy {
+      from: leg.departs - if gets_on(day, legs, at, rig, id) { day.stop_minutes.people } else { 0 },
+      until: leg.arrives
+        + if gets_off(day, legs, at, rig, id) { day.stop_minutes.people } else { 0 },
+    }
+    :road(rig) => Busy {
+      from: leg.departs
+        - stop_length(day, rig, leg.aboard.filter(each => gets_on(day, legs, at, rig, each))),
+      until: leg.arrives
+        + stop_length(day, rig, leg.aboard.filter(each => gets_off(day, legs, at, rig, each))),
+    }
   }
+}
+
+// All else that's on a drive is held for the whole of its loading and its unloading.
+fn is_passenger(day: Day, rig: Rig, id: MoverId) -> Bool {
+  day.movers[id].is_person() and id != rig.driver
+}
+
+// Returns how long it takes for these movers to get on, or to get off.
+fn stop_length(day: Day, rig: Rig, moved: [MoverId]) -> Int {
+  each_takes = day.stop_minutes
+  var minutes = each_takes.raft * moved.count(id => day.movers[id].role is :raft)
+  if moved.any(id => is_passenger(day, rig, id)) { minutes += each_takes.people }
+  if rig.trailer is some(trailer) and moved.has(trailer) { minutes += each_takes.trailer }
+  minutes
 }

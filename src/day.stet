@@ -6,7 +6,12 @@ pub data Day {
   map: RoadMap,  // The landings come first, from upstream to downstream.
   movers: List<Mover>,
   trips: List<Trip>,
+  stop_minutes: StopMinutes = StopMinutes {},
 }
+
+// What it takes, at one end of a drive, for all its passengers to get on or off, for each raft to
+// be loaded or unloaded, and for a trailer to be hitched or unhitched.
+pub data StopMinutes { people: Allowance = 0, raft: Allowance = 0, trailer: Allowance = 0 }
 
 pub type MoverId = index of Day.movers
 pub type TripId = index of Day.trips

@@ -23,11 +23,11 @@ pub fn write(plan: Plan, id: MoverId) -> Text {
       rows.push([period(since, until), day.place_name(leg.from), action])
     }
 
-    rows.extend(jobs_before(day, leg, times[at].from))
+    rows.extend(jobs_before(day, leg, id, times[at].from))
     rows.push([period(leg.departs, leg.arrives), route(day, leg), activity(day, leg, id)])
     for note in loading_notes(plan, leg, id) { rows.push(["", "", note]) }
     if handover(plan, leg, id, legs.get(at + 1)) is some(note) { rows.push(["", "", note]) }
-    rows.extend(jobs_after(day, leg, times[at].until))
+    rows.extend(jobs_after(day, leg, id, times[at].until))
   }
 
   rows.push([
@@ -62,7 +62,7 @@ pub fn is_between_trips(legs: [Leg], at: Int) -> Bool {
 }
 
 // The rows from when someone is needed for a leg until it leaves.
-fn jobs_before(day: Day, leg: Leg, needed_at: Minute) -> List<List<Text>> {
+fn jobs_before(day: Day, leg: Leg, id: MoverId, needed_at: Minute) -> List<List<Text>> {
   place = day.place_name(leg.from)
   match leg.way {
     :river(trip_id) => {
@@ -71,15 +71,16 @@ fn jobs_before(day: Day, leg: Leg, needed_at: Minute) -> List<List<Text>> {
       job(needed_at, briefed_at, place, "Rigging: {trip.name}")
         + job(max(needed_at, briefed_at), leg.departs, place, "Briefing: {trip.name}")
     }
-    :road(_) => []
+    :road(rig) =>
+      job(needed_at, leg.departs, place, if id == rig.driver { "Loading" } else { "Getting on" })
   }
 }
 
 // The rows from when a leg arrives until someone is free.
-fn jobs_after(day: Day, leg: Leg, free_at: Minute) -> List<List<Text>> {
+fn jobs_after(day: Day, leg: Leg, id: MoverId, free_at: Minute) -> List<List<Text>> {
   label = match leg.way {
     :river(trip) => "Derigging: {day.trips[trip].name}"
-    :road(_) => return []
+    :road(rig) => if id == rig.driver { "Unloading" } else { "Getting off" }
   }
 
   job(leg.arrives, free_at, day.place_name(leg.to), label)

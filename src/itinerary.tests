@@ -1,3 +1,4 @@
+import ./day { StopMinutes }
 import ./samples { drive, load, mover, one_trip, one_trip_legs }
 
 fn page(name: Str) -> Text {
@@ -207,4 +208,74 @@ test "a raft comes off a trailer that another vehicle borrows in between" {
   text = write(plan, mover(day, "Dube"))
   expect text.contains("At Top: unload Red; unhitch Flatbed\n")
   expect text.contains("At Top: hitch Flatbed; load Red\n")
+}
+
+test "a stop holds its own drive's driver, and a passenger only to get on or off" {
+  day = Day {
+    ..load(there_and_back),
+    stop_minutes: StopMinutes { people: 3, raft: 5, trailer: 10 },
+  }
+
+  plan = Plan.checked(day, [
+    drive(day, "08:00 Base 08:10 Top", "Van Dube Gift Red"),
+    drive(day, "08:10 Top 08:20 Base", "Van Gift Dube Red"),
+    drive(day, "08:40 Base 08:50 Top", "Van Gift Dube Ann Red Flatbed"),
+    drive(day, "08:50 Top 09:00 Base", "Van Gift Dube Ann Red Flatbed"),
+  ])
+  expect write(plan, mover(day, "Dube")) == """
+    Dube
+      07:52-08:00  Base         Loading
+      08:00-08:10  Base -> Top  Drive Van
+                                At Base: load Red; pick up Gift
+      08:10-08:20  Top -> Base  Ride in Van, driven by Gift
+      08:20-08:40  Base         Wait 20 min
+      08:40-08:50  Base -> Top  Ride in Van, driven by Gift
+      08:50-09:00  Top -> Base  Ride in Van, driven by Gift
+      09:00-09:03  Base         Getting off
+      Overnight    Base
+
+    """
+  expect write(plan, mover(day, "Gift")) == """
+    Gift
+      07:57-08:00  Base         Getting on
+      08:00-08:10  Base -> Top  Ride in Van, driven by Dube
+      08:10-08:20  Top -> Base  Drive Van
+                                Already aboard: Dube, Red
+      08:20-08:27  Base         Wait 7 min
+      08:27-08:40  Base         Loading
+      08:40-08:50  Base -> Top  Drive Van + Flatbed
+                                At Base: hitch Flatbed; pick up Ann
+      08:50-09:00  Top -> Base  Drive Van + Flatbed
+                                At Base: drop off Dube, Ann; unload Red; unhitch Flatbed
+      09:00-09:18  Base         Unloading
+      Overnight    Base
+
+    """
+  expect write(plan, mover(day, "Van")).contains("08:20-08:40  Base         Stays here\n")
+}
+
+test "unloading follows the note on leaving a vehicle, which says when it next moves" {
+  day = Day { ..load(there_and_back), stop_minutes: StopMinutes { raft: 5 } }
+  plan = Plan.checked(day, [
+    drive(day, "08:00 Base 08:10 Top", "Van Dube Red"),
+    drive(day, "08:00 Base 08:10 Top", "Jeep Gift"),
+    drive(day, "08:20 Top 08:30 Base", "Jeep Dube Red"),
+    drive(day, "08:15 Top 08:25 Base", "Van Gift"),
+  ])
+  expect write(plan, mover(day, "Dube")) == """
+    Dube
+      07:55-08:00  Base         Loading
+      08:00-08:10  Base -> Top  Drive Van
+                                At Base: load Red
+                                At Top: unload Red
+                                Leave Van here, for Gift at 08:15
+      08:10-08:15  Top          Unloading
+      08:15-08:20  Top          Loading
+      08:20-08:30  Top -> Base  Drive Jeep
+                                At Top: load Red
+                                At Base: unload Red
+      08:30-08:35  Base         Unloading
+      Overnight    Base
+
+    """
 }

@@ -53,7 +53,7 @@ pub fn of_drive(day: Day, legs: [Leg], at: Int, rig: Rig) -> Loading {
 }
 
 // Says whether a mover on the drive `legs[at]` has to get on before it.
-fn gets_on(day: Day, legs: [Leg], at: Int, rig: Rig, id: MoverId) -> Bool {
+pub fn gets_on(day: Day, legs: [Leg], at: Int, rig: Rig, id: MoverId) -> Bool {
   require 0 <= at < legs.size, legs[at].aboard.has(rig.vehicle)
   claim result == not has_stayed(day, legs, rig.vehicle, id, at)
 
@@ -62,7 +62,7 @@ fn gets_on(day: Day, legs: [Leg], at: Int, rig: Rig, id: MoverId) -> Bool {
 }
 
 // Says whether a mover on the drive `legs[at]` has to get off after it.
-fn gets_off(day: Day, legs: [Leg], at: Int, rig: Rig, id: MoverId) -> Bool {
+pub fn gets_off(day: Day, legs: [Leg], at: Int, rig: Rig, id: MoverId) -> Bool {
   require 0 <= at < legs.size, legs[at].aboard.has(rig.vehicle)
   claim result == not will_stay(day, legs, rig.vehicle, id, at)
 

@@ -1,4 +1,5 @@
-import ./samples { drive, load, on_the_river, one_trip, one_trip_legs }
+import ./day { StopMinutes }
+import ./samples { drive, edited, load, on_the_river, one_trip, one_trip_legs }
 
 // Checks the good plan against a day in which `before` has become `after`.
 fn check_other_day(before: Str, after: Str) {
@@ -93,4 +94,40 @@ test "they lie within the hours of those that they need, and of nobody else" {
   expect Plan.checked(load(source, [("08:10", "08:11")]), legs) fails :rushed(0)
   expect Plan.checked(load(source, [("11:05", "11:04")]), legs) fails :rushed(0)
   expect Plan.checked(load(source, [("08:40", "08:41")]), legs) fails :rushed(1)
+}
+
+// Checks the good plan's drives with just the time that their stops need, on a day with some edits.
+// Drive `early` leaves a minute sooner.
+fn check_stops(edits: [(Str, Str)], early: Int? = none) {
+  stop_minutes = StopMinutes { people: 3, raft: 5, trailer: 10 }
+  day = Day {
+    ..load(edited(one_trip, [("06:00", "07:51"), ("20:00", "13:59")]), edits),
+    stop_minutes,
+  }
+
+  var legs = one_trip_legs(day)
+  for at, departs in [494, 507, 540, 540, 733, 806] {
+    (leg, minutes) = (legs[at], legs[at].arrives - legs[at].departs)
+    time = departs - Int(early == at)
+    legs[at] = Leg { ..leg, departs: time, arrives: time + minutes }
+  }
+
+  _ = Plan.checked(day, legs)
+}
+
+test "every loading and unloading gets its full time" {
+  expect check_stops([]) succeeds
+  expect check_stops([], early: each(0, 1, 3, 4, 5)) fails :rushed(_)
+  expect check_stops([("13:59", "13:58")]) fails :rushed(0)
+}
+
+test "a passenger is only needed for the people's minutes, and a driver for all of them" {
+  gift = `"name": "Gift"`
+  expect check_stops([(gift, gift + `, "earliest": "08:11", "latest": "13:39"`)]) succeeds
+  expect check_stops([(gift, gift + `, "earliest": "08:12"`)]) fails :rushed(5)
+  expect check_stops([(gift, gift + `, "latest": "13:38"`)]) fails :rushed(5)
+
+  dube = `"name": "Dube"`
+  expect check_stops([(dube, dube + `, "earliest": "07:52"`)]) fails :rushed(4)
+  expect check_stops([(dube, dube + `, "latest": "13:58"`)]) fails :rushed(4)
 }

@@ -181,7 +181,12 @@ pub spec fn busy_from(day: Day, legs: [Leg], at: Int, id: MoverId) -> Int {
     } else {
       0
     }
-    :road(_) => legs[at].departs
+    :road(rig) => legs[at].departs - share_of_stop(
+      day,
+      rig,
+      id,
+      legs[at].aboard.filter(each => not has_stayed(day, legs, rig.vehicle, each, at)),
+    )
   }
 }
 
@@ -195,8 +200,30 @@ pub spec fn busy_until(day: Day, legs: [Leg], at: Int, id: MoverId) -> Int {
     } else {
       0
     }
-    :road(_) => legs[at].arrives
+    :road(rig) => legs[at].arrives + share_of_stop(
+      day,
+      rig,
+      id,
+      legs[at].aboard.filter(each => not will_stay(day, legs, rig.vehicle, each, at)),
+    )
   }
+}
+
+// The minutes that one mover on a drive gives to a stop at which `moved` get on, or get off.
+pub spec fn share_of_stop(day: Day, rig: Rig, id: MoverId, moved: [MoverId]) -> Int {
+  if is_passenger(day, rig, id) {
+    return if moved.has(id) { day.stop_minutes.people } else { 0 }
+  }
+
+  has_people = moved.any(each => is_passenger(day, rig, each))
+  has_trailer = rig.trailer is some(trailer) and moved.has(trailer)
+  day.stop_minutes.raft * moved.count(each => role(day, each) is some(:raft))
+    + (if has_people { day.stop_minutes.people } else { 0 })
+    + (if has_trailer { day.stop_minutes.trailer } else { 0 })
+}
+
+pub spec fn is_passenger(day: Day, rig: Rig, id: MoverId) -> Bool {
+  role(day, id) is some(:guest | :staff(_)) and id != rig.driver
 }
 
 // Guests have no part in the rigging or the derigging.
