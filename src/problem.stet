@@ -1,5 +1,5 @@
 // A day, along with the facts about it that the search looks up all the time.
-import ./day { Day, MoverId }
+import ./day { Day, MoverId, StopMinutes }
 import ./fleet { Outfit }
 import ./plan { Rig }
 import ./roads { PlaceId }
@@ -18,7 +18,8 @@ pub data Problem {
 pub fn Problem.new(take day: Day) -> Problem {
   var hours = SideTable<MoverId, Window>.new()
   for id: MoverId, _ in day.movers { hours.push(hours_of(day, id)) }
-  has_allowances = day.trips.any(trip => trip.rigging + trip.briefing + trip.derigging > 0)
+  has_allowances = day.stop_minutes != StopMinutes {}
+    or day.trips.any(trip => trip.rigging + trip.briefing + trip.derigging > 0)
   Problem { outfits: fleet.outfits(day), hours, has_allowances, day }
 }
 
@@ -40,13 +41,18 @@ fn hours_of(day: Day, id: MoverId) -> Window {
   trips = day.trips.filter(trip => trip.aboard.has(id))
   if trips.min_by(trip => trip.launches) is some(first)
       and day.map.minutes(mover.start, first.from) is some(minutes) {
-    hours.wanted_from = first.due_at(mover.role) - minutes
+    hours.wanted_from = first.due_at(mover.role) - ride(day, minutes)
   }
 
   if trips.max_by(trip => trip.lands) is some(last)
       and day.map.minutes(last.to, mover.overnight) is some(minutes) {
-    hours.wanted_by = last.free_at(mover.role) + minutes
+    hours.wanted_by = last.free_at(mover.role) + ride(day, minutes)
   }
 
   hours
+}
+
+// What a direct drive of some minutes takes a passenger, with getting on and off.
+fn ride(day: Day, minutes: Int) -> Int {
+  if minutes == 0 { 0 } else { minutes + 2 * day.stop_minutes.people }
 }

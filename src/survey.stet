@@ -4,6 +4,7 @@ import ./day { MoverId }
 import ./draft { Draft, Move }
 import ./problem { Problem }
 import ./roads { PlaceId }
+import ./stop { Stop }
 import ./window { Window }
 
 // The time that a mover has between two of its moves, which are given by their positions. It's a
@@ -27,6 +28,10 @@ pub type Survey {
   pub readonly gaps: List<Stay> = [],
   pub readonly links: List<Link> = [],         // In order of `later`.
   pub readonly departures: List<Window> = [],  // One for each move.
+
+  // These have one for each move too, if the day has allowances.
+  pub readonly loadings: List<Stop> = [],
+  pub readonly unloadings: List<Stop> = [],
 }
 
 pub fn Survey.new(problem: Problem, draft: Draft) -> Survey {
@@ -38,7 +43,11 @@ pub fn Survey.new(problem: Problem, draft: Draft) -> Survey {
 // Surveys another draft of the same problem, and reuses this one's memory.
 pub fn Survey.update(edit self, problem: Problem, draft: Draft) {
   @follow_trails(problem, draft.moves)
-  if problem.has_allowances { @allow_time(problem, draft.moves) }
+  if problem.has_allowances {
+    @count_stops(problem, draft.moves)
+    @allow_time(problem, draft.moves)
+  }
+
   @find_departures(problem, draft.moves)
 }
 
@@ -110,15 +119,61 @@ fn Survey.follow_trails(edit self, problem: Problem, moves: [Move]) {
   }
 }
 
+// Says whether a mover is sure to be off any vehicle during a stay. One with a gap may yet be given
+// the vehicle's next drive, so it gets the benefit of the doubt. Otherwise a plan that has just
+// enough time could seem late while it's half built.
+fn Survey.is_set_down(self, problem: Problem, moves: [Move], stay: Stay) -> Bool {
+  if stay.from != stay.to { return false }
+  if stay.before == moves.size { return true }
+  some(:road(rig)) = moves.get(stay.after)?.way else return true
+  if @stay_at(rig.vehicle, stay.after + 1).before != stay.before { return true }
+  problem.day.movers[stay.mover].role is :raft
+    and rig.trailer is some(trailer)
+    and @is_set_down(problem, moves, @stay_at(trailer, stay.after + 1))
+}
+
+// Also gives each passenger who gets on or off their minutes for it.
+fn Survey.count_stops(edit self, problem: Problem, moves: [Move]) {
+  @loadings = List.filled(moves.size, Stop {})
+  @unloadings = List.filled(moves.size, Stop {})
+  for id: MoverId, mover in problem.day.movers {
+    for at in 0..@stays[id].size {
+      stay = @stays[id][at]
+      if mover.role is :vehicle(_) or not @is_set_down(problem, moves, stay) { continue }
+      if moves.get(stay.after)?.way is some(:road(rig)) and rig.driver != id {
+        @unloadings[stay.after].add(problem.day.stop_minutes, mover.role)
+        if mover.is_person() { @stays[id][at].held = problem.day.stop_minutes.people }
+      }
+
+      if moves.get(stay.before)?.way is some(:road(rig)) and rig.driver != id {
+        @loadings[stay.before].add(problem.day.stop_minutes, mover.role)
+        if mover.is_person() { @stays[id][at].needed = problem.day.stop_minutes.people }
+      }
+    }
+  }
+}
+
+// Holds each mover for its trips' jobs, and all but the passengers for the whole of each stop. Then
+// lengthens the links to match.
 fn Survey.allow_time(edit self, problem: Problem, moves: [Move]) {
   for id: MoverId, mover in problem.day.movers {
     for edit stay in @stays[id] {
-      if moves.get(stay.after)?.way is some(:river(trip)) {
-        stay.held = problem.day.trips[trip].free_at(mover.role) - problem.day.trips[trip].lands
+      match moves.get(stay.after)?.way {
+        some(:river(trip)) =>
+          stay.held = problem.day.trips[trip].free_at(mover.role) - problem.day.trips[trip].lands
+        some(:road(rig)) => if rig.driver == id or not mover.is_person() {
+          stay.held = @unloadings[stay.after].minutes()
+        }
+        none => {}
       }
 
-      if moves.get(stay.before)?.way is some(:river(trip)) {
-        stay.needed = problem.day.trips[trip].launches - problem.day.trips[trip].due_at(mover.role)
+      match moves.get(stay.before)?.way {
+        some(:river(trip)) => stay.needed =
+          problem.day.trips[trip].launches - problem.day.trips[trip].due_at(mover.role)
+        some(:road(rig)) => if rig.driver == id or not mover.is_person() {
+          stay.needed = @loadings[stay.before].minutes()
+        }
+        none => {}
       }
 
       if stay.held + stay.needed == 0 or stay.after < 0 or stay.before == moves.size { continue }

@@ -1,4 +1,5 @@
-import ./samples { draft_of, load, mover, one_trip, one_trip_legs, place }
+import ./day { Day, StopMinutes }
+import ./samples { draft_of, drive, load, mover, one_trip, one_trip_legs, place }
 
 test "at first, everyone on a trip has a gap before it and after it" {
   problem = Problem(load(one_trip))
@@ -33,4 +34,29 @@ test "time is kept for a drive across a gap" {
 
   short_trip = Problem(load(one_trip, [("06:00", "08:30"), ("12:00", "09:30"), ("20:00", "11:39")]))
   expect not Survey(short_trip, draft).is_on_time()
+}
+
+fn with_stops() -> Problem {
+  Problem(Day { ..load(one_trip), stop_minutes: StopMinutes { people: 3, raft: 5, trailer: 10 } })
+}
+
+test "each drive's window allows for its stops" {
+  problem = with_stops()
+  survey = Survey(problem, draft_of(one_trip_legs(problem.day)))
+  expect survey.loadings.map(stop => stop.minutes()) == [23, 3, 0, 0, 13, 0]
+  expect survey.unloadings.map(stop => stop.minutes()) == [0, 13, 0, 0, 3, 23]
+  expect survey.departures.map(window => (window.earliest, window.latest))
+    == [(383, 494), (396, 507), (540, 540), (429, 1001), (733, 1094), (806, 1167)]
+}
+
+test "a trailer with a gap isn't unhitched yet, but one that stays behind is" {
+  problem = with_stops()
+  var legs = one_trip_legs(problem.day)
+  towing = replace(edit legs[3], drive(problem.day, "09:00 Top 09:20 Hotel", "Truck Dube"))
+  expect Survey(problem, draft_of(legs)).unloadings[1].minutes() == 13
+
+  legs.insert(4, drive(problem.day, "09:20 Hotel 09:40 Top", "Truck Dube"))
+  legs.insert(5, towing)
+  survey = Survey(problem, draft_of(legs))
+  expect (survey.unloadings[1].minutes(), survey.loadings[5].minutes()) == (23, 10)
 }

@@ -1,0 +1,18 @@
+// The search's own count of what happens at one end of a drive. It's quicker than the one that a
+// finished plan is checked by, and shares nothing with it.
+import ./day { Role, StopMinutes }
+
+// The minutes that go on people, and on rafts and the trailer.
+pub data Stop { people: Int = 0, things: Int = 0 }
+
+pub fn Stop.minutes(self) -> Int { @people + @things }
+
+// Counts in some movers who get on, or off. A driver mustn't be counted.
+pub fn Stop.add(edit self, each_takes: StopMinutes, role: Role, count: Int = 1) {
+  match role {
+    :guest | :staff(_) => @people = each_takes.people
+    :raft => @things += count * each_takes.raft
+    :trailer(_) => @things += each_takes.trailer
+    :vehicle(_) => {}
+  }
+}
