@@ -4,7 +4,7 @@ import json { Json }
 import scan
 import unicode
 import ./clock
-import ./day { Allowance, Day, Mover, MoverId, Role, Trip, Vehicle }
+import ./day { Allowance, Day, Mover, MoverId, Role, StopMinutes, Trip, Vehicle }
 import ./roads { PlaceId, Road, RoadMap, RoadMinutes }
 
 pub data Mistake { message: Text }
@@ -19,6 +19,7 @@ type Seats = u32 where it >= 1, "must be at least 1, for the driver"
 data DayFile is Json {
   starts: Text = "00:00",
   ends: Text = "24:00",
+  stop_minutes: StopMinutes = StopMinutes {},
   landings: List<Name>,
   places: List<Name> = [],
   roads: List<RoadEntry>,
@@ -85,7 +86,7 @@ pub fn read(source: [u8]) -> Day {
     fail Mistake { message: "two trips are named \"{name}\"" }
   }
 
-  Day { map, movers: take reader.movers, trips }
+  Day { map, movers: take reader.movers, trips, stop_minutes: file.stop_minutes }
 }
 
 // Some of the library's messages give their line already.

@@ -80,6 +80,21 @@ test "they lie between the two midnights" {
     == "Morning: its derigging would end after 24:00"
 }
 
+test "the minutes for stops are whole, and each can be left out" {
+  day = load(one_trip, [
+    (`"landings"`, `"stop_minutes": {"people": 1, "trailer": 1440}, "landings"`),
+  ])
+  expect day.stop_minutes == StopMinutes { people: 1, raft: 0, trailer: 1440 }
+  expect complaint(`"landings"`, `"stop_minutes": {"rafts": 1}, "landings"`)
+    .contains("stop_minutes")
+  expect complaint(`"landings"`, `"stop_minutes": 5, "landings"`).contains("stop_minutes")
+  expect complaint(`"landings"`, `"stop_minutes": null, "landings"`).contains("stop_minutes")
+
+  (field, value) = (each("people", "raft", "trailer"), each("-1", "1441", "1.5", `"5"`, "null"))
+  expect complaint(`"landings"`, "\"stop_minutes\": \{\"{field}\": {value}}, \"landings\"")
+    .contains("stop_minutes.{field}")
+}
+
 test "a damaged file is read or refused, without a panic" (position: u16, new_byte: u8?) {
   var source = copy one_trip.bytes
   at = Int(position) % source.size

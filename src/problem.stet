@@ -12,15 +12,17 @@ pub data Problem {
   day: Day,
   outfits: List<Outfit>,
   hours: SideTable<MoverId, Window>,  // When each mover leaves its start and ends its day.
+  has_stops: Bool,                    // Getting on and off takes time.
   has_allowances: Bool,               // Something takes time apart from driving and the river.
 }
 
 pub fn Problem.new(take day: Day) -> Problem {
   var hours = SideTable<MoverId, Window>.new()
   for id: MoverId, _ in day.movers { hours.push(hours_of(day, id)) }
-  has_allowances = day.stop_minutes != StopMinutes {}
-    or day.trips.any(trip => trip.rigging + trip.briefing + trip.derigging > 0)
-  Problem { outfits: fleet.outfits(day), hours, has_allowances, day }
+  has_stops = day.stop_minutes != StopMinutes {}
+  has_allowances =
+    has_stops or day.trips.any(trip => trip.rigging + trip.briefing + trip.derigging > 0)
+  Problem { outfits: fleet.outfits(day), hours, has_stops, has_allowances, day }
 }
 
 pub fn Problem.minutes(self, from: PlaceId, to: PlaceId) -> Int {

@@ -8,13 +8,14 @@ import ./fleet { Outfit }
 import ./plan { Rig }
 import ./problem { Problem }
 import ./roads { PlaceId }
+import ./stop { Stop }
 import ./survey { Stay, Survey }
 import ./timetable
 import ./window { Window }
 
 // Works until no gap can be closed, or until it seems to be going round in circles. With
 // `max_moves`, only a finished draft of that size is of use, so it stops as soon as it can't get
-// one. The survey has to be the draft's, and still is afterward.
+// one. The survey has to be the draft's, and still is afterward. A draft that's on time stays so.
 pub fn close_gaps(
   problem: Problem,
   edit draft: Draft,
@@ -23,11 +24,21 @@ pub fn close_gaps(
   max_moves: Int? = none,
 ) {
   taste = Taste.random(edit rng)
-  var stuck = List<MoverId>(), placed = List<MoverId>()
+  var stuck = List<MoverId>(), placed = List<MoverId>(), too_slow = List<Choice>()
   for _ in 0..10 + 3 * survey.gaps.size {
     gap = next_gap(problem, survey, stuck, taste, edit rng) else return
     party = party_of(problem, draft, survey, gap)
-    var chooser = Chooser { problem, draft, survey, taste, placed, gap, party_size: party.size }
+    var chooser = Chooser {
+      problem,
+      draft,
+      survey,
+      taste,
+      placed,
+      too_slow,
+      gap,
+      party_size: party.size,
+    }
+
     chooser.consider_joining(edit rng)
     chooser.consider_new_drives(edit rng)
     choice = chooser.best else {
@@ -38,9 +49,13 @@ pub fn close_gaps(
 
     if choice.is_new and max_moves is some(limit) and draft.moves.size >= limit { return }
 
+    if not try_choice(problem, edit draft, edit survey, choice, party) {
+      too_slow.push(choice)
+      continue
+    }
+
+    too_slow.clear()
     if gap.mover == choice.rig.vehicle { placed.push_unique(gap.mover) }
-    apply(edit draft, choice, party)
-    survey.update(problem, draft)
   }
 }
 
@@ -122,7 +137,27 @@ fn party_of(problem: Problem, draft: Draft, survey: Survey, gap: Stay) -> List<M
 data Slot { position: Int, from: PlaceId, to: PlaceId, minutes: Int }
 
 // Puts `riders` of the party on a drive that's then made with `rig`.
-data Choice { slot: Slot, is_new: Bool, rig: Rig, riders: Int, cost: Int }
+data Choice { mover: MoverId, slot: Slot, is_new: Bool, rig: Rig, riders: Int, cost: Int }
+
+// A choice can lengthen the stops of other drives, which the chooser doesn't see. If that leaves
+// too little time, this takes the choice back and returns false.
+fn try_choice(
+  problem: Problem,
+  edit draft: Draft,
+  edit survey: Survey,
+  choice: Choice,
+  party: [MoverId],
+) -> Bool {
+  position = choice.slot.position
+  joined: Move? = if problem.has_stops and not choice.is_new { draft.moves[position] } else { none }
+  apply(edit draft, choice, party)
+  survey.update(problem, draft)
+  if not problem.has_stops or survey.is_on_time() { return true }
+
+  if joined is some(move) { draft.moves[position] = move } else { draft.moves.remove(position) }
+  survey.update(problem, draft)
+  false
+}
 
 fn apply(edit draft: Draft, choice: Choice, party: [MoverId]) {
   (slot, rig) = (choice.slot, choice.rig)
@@ -164,7 +199,8 @@ type Chooser {
   draft: read Draft,
   survey: read Survey,
   taste: Taste,
-  placed: [MoverId],  // The vehicles that this run has driven to where they're needed.
+  placed: [MoverId],   // The vehicles that this run has driven to where they're needed.
+  too_slow: [Choice],  // These have been tried on this draft, and their stops didn't fit.
   gap: Stay,
   party_size: Int,
   best: Choice? = none,
@@ -253,11 +289,98 @@ fn Chooser.consider_new_drive(edit self, slot: Slot, edit rng: Rng) {
 fn Chooser.weigh(edit self, slot: Slot, is_new: Bool, rig: Rig, room: Int, offer: Offer) {
   if room == 0 or not offer.window.is_open() { return }
   riders = min(room, @party_size)
+  cost = @cost_of(offer, riders)
+  if not @beats_best(cost) { return }
+  choice = Choice { mover: @gap.mover, slot, is_new, rig, riders, cost }
+  if @problem.has_stops { @weigh_with_stops(choice, offer) } else { @best = choice }
+}
+
+fn Chooser.cost_of(self, offer: Offer, riders: Int) -> Int {
   left_behind = 2 * @gap_cost(@role(), @gap.from, @gap.to) * (@party_size - riders) / @party_size
   strain = @taste.strain * max(offer.window.strain() - offer.old_strain, 0)
-  cost = offer.cost + left_behind + strain
-  if @best is some(best) and best.cost <= cost { return }
-  @best = Choice { slot, is_new, rig, riders, cost }
+  offer.cost + left_behind + strain
+}
+
+fn Chooser.beats_best(self, cost: Int) -> Bool {
+  if @best is some(best) { cost < best.cost } else { true }
+}
+
+// Fewer rafts take less time to load, so there may be time for just some of them.
+fn Chooser.weigh_with_stops(edit self, choice: Choice, offer: Offer) {
+  fewest = if @role() is :raft { 1 } else { choice.riders }
+  for riders in reverse fewest..choice.riders + 1 {
+    if not @beats_best(@cost_of(offer, riders)) { return }
+    fewer = Choice { ..choice, riders }
+    if @too_slow.any(tried => Choice { ..tried, cost: fewer.cost } == fewer) { continue }
+    window = offer.window.overlap(@window_with_stops(fewer))
+    cost = @cost_of(Offer { ..offer, window }, riders)
+    if window.is_open() and @beats_best(cost) { @best = Choice { ..fewer, cost } }
+  }
+}
+
+// Returns when the drive could leave, with the loading and unloading that a choice gives it.
+fn Chooser.window_with_stops(self, choice: Choice) -> Window {
+  (slot, rig, each_takes) = (choice.slot, choice.rig, @problem.day.stop_minutes)
+  aboard: [MoverId] = if choice.is_new { [] } else { @draft.moves[slot.position].aboard }
+  var loading = Stop {}, unloading = Stop {}, window = free_offer.window
+  if not choice.is_new {
+    (loading, unloading) = (@survey.loadings[slot.position], @survey.unloadings[slot.position])
+  }
+
+  drives = @stay_around(rig.vehicle, choice)
+  new_trailer = if rig.trailer is some(id) and id != @gap.mover and not aboard.has(id) {
+    some(id)
+  } else {
+    none
+  }
+
+  for newcomer in [some(@gap.mover), new_trailer] {
+    id = newcomer else continue
+    if id == rig.driver { continue }
+    (stay, mover) = (@stay_around(id, choice), @problem.day.movers[id])
+    count = if id == @gap.mover { choice.riders } else { 1 }
+    gets_on = stay.from == slot.from and (stay.after < 0 or stay.after != drives.after)
+    gets_off =
+      stay.to == slot.to and (stay.before == @draft.moves.size or stay.before != drives.before)
+    if gets_on { loading.add(each_takes, mover.role, count) }
+    if gets_off { unloading.add(each_takes, mover.role, count) }
+    if mover.is_person() {
+      window = @leaving_time(stay, slot)
+        .narrowed(Int(gets_on) * each_takes.people, Int(gets_off) * each_takes.people)
+    }
+  }
+
+  var crew = free_offer.window
+  for member in [some(rig.vehicle), some(rig.driver), rig.trailer] {
+    if member is some(id) {
+      crew = crew.overlap(@leaving_time(@stay_around(id, choice), slot))
+    }
+  }
+
+  if @role() is :raft { crew = crew.overlap(@leaving_time(@gap, slot)) }
+  for id in aboard {
+    if @problem.day.movers[id].role is :raft {
+      crew = crew.overlap(@leaving_time(@stay_around(id, choice), slot))
+    }
+  }
+
+  window.overlap(crew.narrowed(loading.minutes(), unloading.minutes()))
+}
+
+// Returns the stay that a mover would have, if it weren't on a choice's drive.
+fn Chooser.stay_around(self, id: MoverId, choice: Choice) -> Stay {
+  stay = @survey.stay_at(id, choice.slot.position)
+  if choice.is_new or stay.before != choice.slot.position { return stay }
+  next = @survey.stay_at(id, choice.slot.position + 1)
+  Stay { ..stay, before: next.before, to: next.to, needed: next.needed }
+}
+
+// Returns when a drive could leave, for a mover to make it during one of its stays.
+fn Chooser.leaving_time(self, stay: Stay, slot: Slot) -> Window {
+  @survey.free_time(@problem, @draft, stay).narrowed(
+    @problem.minutes(stay.from, slot.from),
+    slot.minutes + @problem.minutes(slot.to, stay.to),
+  )
 }
 
 // Returns how many of the party's kind an outfit can take, beside those aboard.

@@ -6,7 +6,8 @@ import ./plan { Rig }
 import ./problem { Problem }
 import ./survey { Survey }
 
-// The survey has to be the draft's, and still is afterward. A draft that was on time stays so.
+// The survey has to be the draft's, and still is afterward. A draft that was on time stays so,
+// unless its stops grow longer: someone who rode straight through may now have to get off and on.
 pub fn ruin(problem: Problem, edit draft: Draft, edit survey: Survey, edit rng: Rng) {
   focus = choose_focus(draft, survey, edit rng)
   var canceled = List.filled(draft.moves.size, false)

@@ -32,6 +32,7 @@ pub fn search(problem: Problem, rounds: Int, edit rng: Rng) -> Outcome {
     var draft = copy current.draft
     survey.update(problem, draft)
     ruin.ruin(problem, edit draft, edit survey, edit rng)
+    if not survey.is_on_time() { continue }
     max_moves = if current.gaps.is_empty() {
       some(current.draft.moves.size + spare_moves)
     } else {
