@@ -28,6 +28,7 @@ pub type Survey {
   pub readonly gaps: List<Stay> = [],
   pub readonly links: List<Link> = [],         // In order of `later`.
   pub readonly departures: List<Window> = [],  // One for each move.
+  first_links: List<Int> = [],                 // Where the links to each move begin.
 
   // These have one for each move too, if the day has allowances.
   pub readonly loadings: List<Stop> = [],
@@ -81,6 +82,7 @@ pub fn Survey.free_time(self, problem: Problem, draft: Draft, stay: Stay) -> Win
 fn Survey.follow_trails(edit self, problem: Problem, moves: [Move]) {
   @gaps.clear()
   @links.clear()
+  @first_links.clear()
   for id: MoverId, mover in problem.day.movers {
     @stays[id].clear()
     @stays[id].push(Stay {
@@ -93,6 +95,7 @@ fn Survey.follow_trails(edit self, problem: Problem, moves: [Move]) {
   }
 
   for position, move in moves {
+    @first_links.push(@links.size)
     for id in move.aboard {
       edit stays = @stays[id]
       open = stays[stays.size - 1]
@@ -177,9 +180,9 @@ fn Survey.allow_time(edit self, problem: Problem, moves: [Move]) {
       }
 
       if stay.held + stay.needed == 0 or stay.after < 0 or stay.before == moves.size { continue }
-      first = @links.partition_point(link => link.later < stay.before)
-      edit link = @links[first..].first_where(each => each.earlier == stay.after)
-        else panic("a stay between two moves has a link")
+      edit link = @links[@first_links[stay.before]..].first_where(
+        each => each.earlier == stay.after
+      ) else panic("a stay between two moves has a link")
       crossing = problem.minutes(stay.from, stay.to)
       link.minutes =
         max(link.minutes, moves[stay.after].minutes + stay.held + crossing + stay.needed)
