@@ -84,3 +84,50 @@ test "four guests don't wait to spare three, though they're bound for two hotels
   expect ["Ann", "Cy", "Zoe"].map(name => time_out(plan, name))
     == ["08:00-10:10", "08:00-10:15", "09:20-12:00"]
 }
+
+// Runs twenty searches, and counts those that close every gap.
+fn finished_searches(day: Day, rounds: Int) -> Int {
+  problem = Problem(day)
+  List
+    .filled_by(20, index => run_search(problem, rounds, index))
+    .count(each => each.gaps.is_empty())
+}
+
+test "a trailer is towed along where there's no time to unhitch it" {
+  // Red has to be on the van's first drive and Blue on its last, and it fetches Ann in between.
+  day = load(`
+    {"starts": "08:00", "ends": "10:00", "stop_minutes": {"trailer": 40},
+     "landings": ["Top"], "places": ["Base", "Lodge"], "trips": [],
+     "roads": [{"from": "Base", "to": "Top", "minutes": 10}, {"from": "Top", "to": "Lodge", "minutes": 10}],
+     "trailers": [{"name": "Flatbed", "raft_spaces": 1, "start": "Base"}],
+     "vehicles": [{"name": "Van", "seats": 2, "tows": ["Flatbed"], "start": "Base"}],
+     "staff": [{"name": "Dube", "drives": ["Van"], "tows": ["Flatbed"], "start": "Base"}],
+     "rafts": [{"names": ["Red"], "start": "Base", "overnight": "Top", "latest": "08:50"},
+       {"names": ["Blue"], "start": "Top", "overnight": "Base", "earliest": "09:10"}],
+     "guests": [{"names": ["Ann"], "start": "Lodge", "overnight": "Top"}]}
+    `)
+  expect finished_searches(day, 20) == 20
+}
+
+test "a search that's going round in circles starts afresh" {
+  // Only Gift can drive and get home, and she has just time to take the raft and the people apart.
+  day = load(`
+    {"starts": "03:00", "ends": "11:23", "stop_minutes": {"people": 15, "raft": 30},
+     "landings": ["Top", "Middle", "Bottom"], "places": ["Base"],
+     "roads": [{"from": "Base", "to": "Top", "minutes": 10}, {"from": "Top", "to": "Middle", "minutes": 21}],
+     "vehicles": [{"name": "Jeep", "seats": 3, "raft_spaces": 1, "start": "Base"},
+       {"name": "Van", "seats": 4, "raft_spaces": 1, "start": "Top"}],
+     "staff": [{"name": "Boyd", "start": "Top", "overnight": "Bottom"},
+       {"name": "Gift", "drives": ["Jeep", "Van"], "start": "Top", "overnight": "Middle"},
+       {"name": "Dube", "drives": ["Van"], "start": "Base"}],
+     "rafts": [{"names": ["Red"], "start": "Top", "overnight": "Bottom"},
+       {"names": ["Blue"], "start": "Top", "overnight": "Middle"}],
+     "guests": [{"names": ["Ann", "Bo"], "start": "Top", "overnight": "Bottom"}],
+     "trips": [
+       {"name": "Lower", "from": "Middle", "to": "Bottom", "launches": "06:59", "lands": "08:51",
+        "people": ["Boyd", "Ann", "Bo"], "rafts": ["Red"], "rigging": 45, "briefing": 15},
+       {"name": "Upper", "from": "Top", "to": "Middle", "launches": "07:00", "lands": "11:23",
+        "people": ["Gift"], "rafts": ["Blue"], "rigging": 30, "briefing": 10}]}
+    `)
+  expect finished_searches(day, 1000) == 20
+}

@@ -273,7 +273,11 @@ fn Chooser.consider_new_drive(edit self, slot: Slot, edit rng: Rng) {
     if not outfit.can_carry(@problem.day, @gap.mover) { continue }
     var hauling = load.and_also(offers[outfit.vehicle])
     if outfit.trailer is some(trailer) {
-      if @role() is not :raft | :trailer(_) { continue }
+      if @role() is not :raft | :trailer(_)
+          and not @saves_unhitching(outfit.vehicle, trailer, slot) {
+        continue
+      }
+
       hauling = hauling.and_also(offers[trailer])
     }
 
@@ -284,6 +288,13 @@ fn Chooser.consider_new_drive(edit self, slot: Slot, edit rng: Rng) {
       @weigh(slot, true, rig, riders, hauling.and_also(offers[driver]))
     }
   }
+}
+
+// A trailer that's on the vehicle already may be quicker to take along than to leave.
+fn Chooser.saves_unhitching(self, vehicle: MoverId, trailer: MoverId, slot: Slot) -> Bool {
+  if @problem.day.stop_minutes.trailer == 0 { return false }
+  last = @survey.stay_at(vehicle, slot.position).after
+  last >= 0 and @survey.stay_at(trailer, slot.position).after == last
 }
 
 fn Chooser.weigh(edit self, slot: Slot, is_new: Bool, rig: Rig, room: Int, offer: Offer) {

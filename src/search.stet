@@ -20,6 +20,11 @@ const last_temperature = 100.0
 // A repair that needs more extra drives than this is hardly ever an improvement.
 const spare_moves = 10
 
+// A search that can't close its last gap fills up with drives that go round in circles. So it
+// starts afresh after this many rounds for each trip, and again each time that the count has
+// doubled.
+const first_patience = 10
+
 // Returns the best draft that it saw. The day must have no obstacles.
 pub fn search(problem: Problem, rounds: Int, edit rng: Rng) -> Outcome {
   start = Draft(problem)
@@ -28,7 +33,14 @@ pub fn search(problem: Problem, rounds: Int, edit rng: Rng) -> Outcome {
 
   // A mover's gaps weigh more the longer that they last, until the search gives up something else.
   var weights = SideTable<MoverId, Int>.filled(problem.day.movers, 1)
+  var patience = first_patience * (problem.day.trips.size + 1)
   for round in 0..rounds {
+    // Days without allowances have to keep the plans that they've always had.
+    if problem.has_allowances and round == patience and not current.gaps.is_empty() {
+      current = outcome_of(problem, start, Survey(problem, start))
+      patience *= 2
+    }
+
     var draft = copy current.draft
     survey.update(problem, draft)
     ruin.ruin(problem, edit draft, edit survey, edit rng)

@@ -1,7 +1,11 @@
 """Makes up days for the scripts in this folder."""
 import random
+from collections import namedtuple
 
-from replay import Leg, clock, minutes, road_times
+from replay import Leg, clock, everyone, minutes, road_times
+
+# A trip, or else a drive, whose `aboard` begins with the names of its vehicle and its driver.
+Move = namedtuple("Move", "minutes aboard trip")
 
 
 def river_map(rng, landings, hotels):
@@ -54,9 +58,23 @@ def ordinary_day(seed, trips):
     return day
 
 
+def with_allowances(day, seed):
+    """Gives a day's stops and trips the sort of times that a real day has."""
+    rng = random.Random(seed)
+    day["stop_minutes"] = {"people": rng.randint(1, 4), "raft": rng.randint(2, 6), "trailer": rng.randint(4, 10)}
+    for trip in day["trips"]:
+        trip.update(rigging=rng.choice([0, 20, 30, 45]), briefing=rng.choice([0, 10, 15, 20]), derigging=rng.choice([0, 15, 30]))
+    return day
+
+
 def planted_day(seed, size):
+    return played_day(seed, size)[0]
+
+
+def played_day(seed, size):
     """Plays out a random day within the rules, and then asks for its trips and for the places where
-    everything ended up. So there is a plan, though the day may be a strange one."""
+    everything ended up. So there is a plan, though the day may be a strange one. Returns the day,
+    and the Moves of that plan."""
     rng = random.Random(seed)
     day = river_map(rng, landings=3, hotels=1)
     places, times = day["landings"] + day["places"], road_times(day)
@@ -75,7 +93,10 @@ def planted_day(seed, size):
     for mover in movers:
         mover.update(overnight=mover["start"], free=6 * 60)
 
-    def move(group, to, arrives):
+    moves = []
+
+    def move(group, to, arrives, trip=None):
+        moves.append(Move(arrives - now, [mover["name"] for mover in group], trip))
         for mover in group:
             mover.update(overnight=to, free=arrives)
 
@@ -94,7 +115,7 @@ def planted_day(seed, size):
                 "name": f"Trip {now}", "from": here, "to": to, "launches": clock(now), "lands": clock(lands),
                 "people": [person["name"] for person in people], "rafts": [boats[0]["name"]],
             })
-            move(boats + people, to, lands)
+            move(boats + people, to, lands, day["trips"][-1])
             continue
         for truck in waiting(trucks)[:1]:
             for driver in [each for each in waiting(staff) if truck["name"] in each["drives"]][:1]:
@@ -107,7 +128,50 @@ def planted_day(seed, size):
     day.update(starts="06:00", ends=clock(max(mover.pop("free") for mover in movers)))
     for each in rafts + guests:
         each["names"] = [each.pop("name")]
-    return day | {"trailers": trailers, "vehicles": trucks, "staff": staff, "rafts": rafts, "guests": guests}
+    return day | {"trailers": trailers, "vehicles": trucks, "staff": staff, "rafts": rafts, "guests": guests}, moves
+
+
+def timed_planted_day(seed, size):
+    """A planted day with allowances. Its trips and its end are as early as its known plan allows."""
+    day, moves = played_day(seed, size)
+    takes = with_allowances(day, seed)["stop_minutes"]
+    free = {name: 3 * 60 for name in everyone(day)}
+
+    def named(kinds, names):
+        return [name for name in names if name.startswith(kinds)]
+
+    def stays(name, at, step):
+        """Says whether a mover on a drive is still aboard for the vehicle's next (1) or last (-1)."""
+        def neighbor(mover):
+            return next((other for other in range(len(moves))[at::step][1:] if mover in moves[other].aboard), None)
+
+        other = neighbor(moves[at].aboard[0])
+        if other is None or neighbor(name) != other:
+            return False
+        trailers = named("Trailer", moves[min(at, other)].aboard) if name.startswith("Raft") else []
+        return all(trailer in moves[at].aboard and neighbor(trailer) == other for trailer in trailers)
+
+    def stop(at, step):
+        """Returns the minutes for which each mover is held at one end of a drive."""
+        load = moves[at].aboard[2:]
+        riders, moved = named(("Guide", "Guest"), load), [name for name in load if not stays(name, at, step)]
+        whole = (
+            takes["people"] * any(name in moved for name in riders) + takes["raft"] * len(named("Raft", moved))
+            + takes["trailer"] * len(named("Trailer", moved))
+        )
+        return {name: takes["people"] * (name in moved) if name in riders else whole for name in moves[at].aboard}
+
+    for at, move in enumerate(moves):
+        if trip := move.trip:
+            before = {name: trip["briefing"] + trip["rigging"] * (not name.startswith("Guest")) for name in move.aboard}
+            after = {name: trip["derigging"] * (not name.startswith("Guest")) for name in move.aboard}
+        else:
+            before, after = stop(at, -1), stop(at, 1)
+        departs = max(free[name] + before[name] for name in move.aboard)
+        free.update({name: departs + move.minutes + after[name] for name in move.aboard})
+        if trip:
+            trip.update(launches=clock(departs), lands=clock(departs + move.minutes))
+    return day | {"starts": "03:00", "ends": clock(max(free.values()))}
 
 
 def afloat_day(seed, trips):
@@ -134,8 +198,29 @@ def punctual_day(seed, trips):
             out = times[depot, hotel] + times[hotel, trip["from"]]
             back = times[trip["to"], hotel] + times[hotel, depot]
             jobs += [Leg(launches - out, launches, depot, trip["from"]), Leg(lands, lands + back, trip["to"], depot)]
+    return with_crews(day, jobs, sum(job.arrives - job.departs for job in jobs))
 
-    crews, driving = [], 0  # Each crew is where it last arrived, and when.
+
+def timed_punctual_day(seed, trips):
+    """The same with allowances. In the known plan the guides and rafts have drives of their own, and
+    each trailer stays hitched all day."""
+    day = with_allowances(ordinary_day(seed, trips), seed) | {"starts": "04:00"}
+    takes, times, jobs, driving = day["stop_minutes"], road_times(day), [], 0
+    for trip in day["trips"]:
+        briefed, lands = minutes(trip["launches"]) - trip["briefing"], minutes(trip["lands"])
+        hotels = sorted({party["start"] for party in day["guests"] if party["names"][0] in trip["people"]})
+        loads = [(hotel, briefed, lands, takes["people"]) for hotel in hotels]
+        loads.append(("Base", briefed - trip["rigging"], lands + trip["derigging"], takes["people"] + takes["raft"] * len(trip["rafts"])))
+        for home, due, free, stop in loads:
+            out, back = times[home, trip["from"]], times[trip["to"], home]
+            jobs += [Leg(due - out - 2 * stop, due, home, trip["from"]), Leg(free, free + back + 2 * stop, trip["to"], home)]
+            driving += out + back
+    return with_crews(day, jobs, driving)
+
+
+def with_crews(day, jobs, driving):
+    """Gives a day enough crews for some jobs, and adds the drives between those to their `driving`."""
+    times, crews = road_times(day), []  # Each crew is where it last arrived, and when.
     for job in sorted(jobs):
         free = [(place, time) for place, time in crews if time + times[place, job.start] <= job.departs]
         place = "Base"
@@ -143,7 +228,7 @@ def punctual_day(seed, trips):
             place, time = min(free, key=lambda crew: times[crew[0], job.start])
             crews.remove((place, time))
         crews.append((job.end, job.arrives))
-        driving += times[place, job.start] + job.arrives - job.departs
+        driving += times[place, job.start]
     driving += sum(times[place, "Base"] for place, _ in crews)
 
     seats = 1 + max(len(trip["people"]) for trip in day["trips"])

@@ -15,3 +15,8 @@ def plan(label, day, effort):
     result = run(day, effort)
     assert result.returncode == 0, f"{label}: {result.stderr}"
     return replay.check(day, result.stdout)
+
+
+def expect_at_most(kind, outcomes, lost, driving):
+    totals = sum(each.lost() for each in outcomes), sum(each.driving for each in outcomes)
+    assert totals[0] <= lost and totals[1] <= driving, f"{kind}: {totals} minutes lost and driven"

@@ -12,8 +12,12 @@ RIVER = "On the river: "
 
 Leg = namedtuple("Leg", "departs arrives start end")
 
-# A leg on an itinerary, with what it says to do, and the lines below it.
-Step = namedtuple("Step", "leg activity notes")
+# A leg on an itinerary, with what it says to do, the lines below it, and the Jobs around it.
+Step = namedtuple("Step", "leg activity notes jobs")
+
+Job = namedtuple("Job", "begins ends place label")
+JOBS_BEFORE = ("Rigging: ", "Briefing: ", "Loading", "Getting on")
+JOBS_AFTER = ("Derigging: ", "Unloading", "Getting off")
 
 # The names that "The day" lists for a drive, in its order and without the driver.
 Load = namedtuple("Load", "people rafts trailers")
@@ -78,7 +82,7 @@ def check(day, output):
 
     drives, afloat = defaultdict(dict), defaultdict(set)
     for name, (kind, _) in known.items():
-        for leg, activity, _ in trails[name]:
+        for leg, activity, _, _ in trails[name]:
             if activity.startswith(RIVER):
                 afloat[leg, activity.removeprefix(RIVER)].add(name)
             else:
@@ -96,6 +100,8 @@ def check(day, output):
         check_notes(name, trails, loads)
         if known[name][0] == "vehicles":
             obey_pages(name, known, trails, loads)
+    for name in known:
+        check_jobs(name, day, known, trails)
 
     delays = {name: delay_of(pages[name], trails[name], times) for name in known if known[name][0] == "guests"}
     driving = sum(leg.arrives - leg.departs for leg, _ in drives)
@@ -126,24 +132,37 @@ def follow(name, kind, entry, rows, day):
     time = minutes(entry.get("earliest", day.get("starts", "00:00")))
     launches = [minutes(trip["launches"]) for trip in day["trips"] if name in trip["people"]]
     rows, steps = [re.split("  +", row.strip()) for row in rows], []
+
+    def take_jobs(labels):
+        jobs = []
+        while rows and len(rows[0]) == 3 and rows[0][2].startswith(labels):
+            period, where, label = rows.pop(0)
+            assert re.fullmatch(r"\d\d:\d\d-\d\d:\d\d", period), f"{period} isn't a period"
+            jobs.append(Job(*map(minutes, period.split("-")), where, label))
+        return jobs
+
     while len(rows) > 1:
-        pause = rows.pop(0) if len(rows[0]) == 3 and " -> " not in rows[0][1] else None
+        pause = rows.pop(0) if len(rows[0]) == 3 and rows[0][2].startswith(("Wait ", "Break ", "Stays here")) else None
+        before = take_jobs(JOBS_BEFORE)
         assert len(rows[0]) == 3, f"{name} has the stray row {rows[0]}"
         period, route, activity = rows.pop(0)
         leg = read_leg(period, route)
-        assert leg.start == place and time <= leg.departs < leg.arrives, f"{name} can't make {leg}"
+        needed = before[0].begins if before else leg.departs
+        assert leg.start == place and time <= needed <= leg.departs < leg.arrives, f"{name} can't make {leg}"
 
         expected = None
-        if steps and time < leg.departs:
+        if steps and time < needed:
             is_break = kind == "guests" and launches and min(launches) < time < max(launches)
-            action = f"{'Break' if is_break else 'Wait'} {duration(leg.departs - time)}" if kind in ["staff", "guests"] else "Stays here"
-            expected = [f"{clock(time)}-{clock(leg.departs)}", place, action]
+            action = f"{'Break' if is_break else 'Wait'} {duration(needed - time)}" if kind in ["staff", "guests"] else "Stays here"
+            expected = [f"{clock(time)}-{clock(needed)}", place, action]
         assert pause == expected, f"{name} has the pause {pause} in place of {expected}"
 
-        steps.append(Step(leg, activity, []))
+        notes = []
         while rows and len(rows[0]) == 1:
-            steps[-1].notes.append(rows.pop(0)[0])
-        place, time = leg.end, leg.arrives
+            notes.append(rows.pop(0)[0])
+        after = take_jobs(JOBS_AFTER)
+        steps.append(Step(leg, activity, notes, before + after))
+        place, time = leg.end, after[-1].ends if after else leg.arrives
     assert place == entry.get("overnight", entry["start"]), f"{name} ends at {place}"
     assert rows == [["Overnight" if steps else "All day", place]], f"{name}'s page ends with {rows}"
     assert time <= minutes(entry.get("latest", day.get("ends", "24:00"))), f"{name} is late"
@@ -231,6 +250,59 @@ def loading_notes(last_step, step, vehicle, trails, loads):
         + line(step.leg.start, [("hitch", load.trailers), ("load", load.rafts), ("pick up", load.people)], before, step.leg)
         + line(step.leg.end, [("drop off", load.people), ("unload", load.rafts), ("unhitch", load.trailers)], step.leg, after)
     )
+
+
+def check_jobs(name, day, known, trails):
+    """Each job that needs someone or something gets its full time, within their hours and apart from
+    all else that they do. A person's page shows just those jobs."""
+    kind, entry = known[name]
+    time = minutes(entry.get("earliest", day.get("starts", "00:00")))
+    for step in trails[name]:
+        if step.activity.startswith(RIVER):
+            jobs = trip_jobs(day, kind, step)
+        else:
+            jobs = drive_jobs(day, name, kind, step, trails)
+        jobs = [job for job in jobs if job.begins < job.ends]
+        assert step.jobs == (jobs if kind in ["staff", "guests"] else []), f"{name} has {step.jobs} in place of {jobs}"
+        for begins, ends, *_ in sorted(jobs + [step.leg]):
+            assert time <= begins, f"{name} isn't free at {clock(begins)}"
+            time = ends
+    assert time <= minutes(entry.get("latest", day.get("ends", "24:00"))), f"{name} works late"
+
+
+def trip_jobs(day, kind, step):
+    [trip] = [trip for trip in day["trips"] if RIVER + trip["name"] == step.activity]
+    launches, lands, start, end = step.leg
+    briefed = launches - trip.get("briefing", 0)
+    rigging = Job(briefed - trip.get("rigging", 0), briefed, start, f"Rigging: {trip['name']}")
+    briefing = Job(briefed, launches, start, f"Briefing: {trip['name']}")
+    derigging = Job(lands, lands + trip.get("derigging", 0), end, f"Derigging: {trip['name']}")
+    return [briefing] if kind == "guests" else [rigging, briefing, derigging]
+
+
+def drive_jobs(day, name, kind, step, trails):
+    """Times the "At" lines on the page of the drive's driver."""
+    takes = {"people": 0, "raft": 0, "trailer": 0} | day.get("stop_minutes", {})
+    is_driving = step.activity.startswith("Drive ")
+    driver = name if is_driving else re.split("[Dd]riven by ", step.activity)[1]
+    [notes] = [each.notes for each in trails[driver] if each.leg == step.leg]
+    is_passenger = kind in ["staff", "guests"] and not is_driving
+
+    def length(place, people_verb, raft_verb, trailer_verb):
+        line = "; ".join(note.removeprefix(f"At {place}: ") for note in notes if note.startswith(f"At {place}: "))
+        people, rafts, trailers = [
+            [each for part in line.split("; ") if part.startswith(f"{verb} ") for each in part[len(verb) + 1:].split(", ")]
+            for verb in [people_verb, raft_verb, trailer_verb]
+        ]
+        if is_passenger:
+            return takes["people"] * (name in people)
+        return takes["people"] * bool(people) + takes["raft"] * len(rafts) + takes["trailer"] * bool(trailers)
+
+    departs, arrives, start, end = step.leg
+    return [
+        Job(departs - length(start, "pick up", "load", "hitch"), departs, start, "Getting on" if is_passenger else "Loading"),
+        Job(arrives, arrives + length(end, "drop off", "unload", "unhitch"), end, "Getting off" if is_passenger else "Unloading"),
+    ]
 
 
 def obey_pages(vehicle, known, trails, loads):

@@ -11,13 +11,7 @@ import sys
 
 sys.dont_write_bytecode = True
 import days
-from program import plan
-
-
-def expect_at_most(kind, outcomes, lost, driving):
-    totals = sum(each.lost() for each in outcomes), sum(each.driving for each in outcomes)
-    assert totals[0] <= lost and totals[1] <= driving, f"{kind}: {totals} minutes lost and driven"
-
+from program import expect_at_most, plan
 
 for path in sorted((pathlib.Path(__file__).parent.parent / "examples").glob("*.json")):
     delays = plan(path.name, json.loads(path.read_text()), effort=2).delays
