@@ -2,7 +2,7 @@
 // written from the rules, and calls none of the program's code.
 import random
 import ./clock
-import ./plan { trail }
+import ./itinerary
 import ./planner
 import ./samples { load, mover }
 
@@ -29,6 +29,17 @@ data Tiny {
   homes: [Int; 7],
   launch: Int,
   end: Int,
+  takes: Takes = Takes {},
+}
+
+// The ticks that each job takes.
+data Takes {
+  people: Int = 0,
+  raft: Int = 0,
+  trailer: Int = 0,
+  rigging: Int = 0,
+  briefing: Int = 0,
+  derigging: Int = 0,
 }
 
 fn tiny_day(seed: Int) -> Tiny {
@@ -49,77 +60,194 @@ fn tiny_day(seed: Int) -> Tiny {
   }
 }
 
+// Gives some of the jobs a tick each, and the day about as much more time as they need.
+fn timed_tiny_day(seed: Int) -> Tiny {
+  var rng = random.stream(seed, 1)
+  ticks = List.filled_by(6, _ => Int(rng.chance(0.4)))
+  takes = Takes {
+    people: ticks[0],
+    raft: ticks[1],
+    trailer: ticks[2],
+    rigging: ticks[3],
+    briefing: ticks[4],
+    derigging: ticks[5],
+  }
+
+  (day, stops) = (tiny_day(seed), 2 * (takes.people + takes.raft) + takes.trailer)
+  delay = stops + takes.rigging + takes.briefing
+  Tiny { ..day, takes, launch: day.launch + delay, end: day.end + delay + takes.derigging + stops }
+}
+
+fn Tiny.due(self, id: Int) -> Int {
+  @launch - @takes.briefing - if id == guest { 0 } else { @takes.rigging }
+}
+
 fn Tiny.road(self, from: Int, to: Int) -> Int {
   if from == to { 0 } else { @ticks[3 - from - to] }
 }
 
-// Where each mover is or is heading, and when it gets there. `left_at` is when the guest set out.
-data World { place: [Int; 7], free_at: [Int; 7], left_at: Int? = none }
+// Where each mover is or is heading, and when it's free there. `kept_on` is the truck that it has
+// stayed aboard, and `left_at` is when the guest was first needed.
+data World { place: [Int; 7], free_at: [Int; 7], kept_on: [Int?; 7], left_at: Int? = none }
 
-fn World.is_at(self, id: Int, place: Int, now: Int) -> Bool {
-  @place[id] == place and @free_at[id] <= now
+// Returns false if the mover isn't at `from` in time.
+fn World.move(edit self, id: Int, from: Int, to: Int, needed_at: Int, free_at: Int) -> Bool {
+  if @place[id] != from or @free_at[id] > needed_at { return false }
+  (@place[id], @free_at[id]) = (to, free_at)
+  if id == guest { @left_at = @left_at else needed_at }
+  true
 }
 
-fn World.moved(self, ids: [Int], to: Int, now: Int, arrives: Int) -> World {
-  var next = copy self
-  for id in ids { (next.place[id], next.free_at[id]) = (to, arrives) }
-  if ids.has(guest) { next.left_at = @left_at else now }
+fn Tiny.launched(self, world: World) -> World? {
+  var next = copy world
+  for id in @afloat {
+    free_at = @launch + 2 + if id == guest { 0 } else { @takes.derigging }
+    if world.kept_on[id] is not none or not next.move(id, top, bottom, @due(id), free_at) {
+      return none
+    }
+  }
+
   next
 }
 
-// Every load that a truck could leave with.
-fn Tiny.loads(self, world: World, truck: Int, now: Int) -> List<List<Int>> {
-  var loads: List<List<Int>> = [[truck]]
-  for id in [2, 3, guest, raft, trailer] {
-    if world.is_at(id, world.place[truck], now) { loads.append(loads.map(load => load + [id])) }
-  }
+// `load` is all that moves, and `staying` is those of it who don't get off at the end.
+data Run { truck: Int, driver: Int, load: List<Int>, staying: List<Int> }
 
-  loads.filter(load => {
+fn subsets(ids: [Int]) -> List<List<Int>> {
+  var found: List<List<Int>> = [[]]
+  for id in ids { found.append(found.map(subset => subset + [id])) }
+  found
+}
+
+// Every way that a truck could leave.
+fn Tiny.runs(self, world: World, truck: Int, now: Int) -> List<Run> {
+  others = [2, 3, guest, raft, trailer]
+  kept = others.filter(id => world.kept_on[id] == truck)
+  free = others.filter(
+    id => world.place[id] == world.place[truck]
+      and world.free_at[id] <= now
+      and world.kept_on[id] is none
+  )
+  var found = List<Run>()
+  for boarding in subsets(free) {
+    load = [truck] + kept + boarding
     is_towing = load.has(trailer)
-    staff.any(id => load.has(id) and @drives[id - 2][truck] and (@tows[id - 2] or not is_towing))
-      and load.count(id => 2 <= id <= guest) <= @seats[truck]
+    fits = load.count(id => 2 <= id <= guest) <= @seats[truck]
       and (truck == 0 or not is_towing)
       and (not load.has(raft) or is_towing or (truck == 1 and @has_rack))
-  })
+    if not fits { continue }
+    for driver in staff {
+      if not (load.has(driver)
+          and @drives[driver - 2][truck]
+          and (@tows[driver - 2] or not is_towing)) {
+        continue
+      }
+
+      for staying in subsets(load.filter(id => @gains_by_staying(id))) {
+        if staying.has(raft) and is_towing and not staying.has(trailer) { continue }
+        found.push(Run { truck, driver, load, staying })
+      }
+    }
+  }
+
+  found
+}
+
+fn Tiny.gains_by_staying(self, id: Int) -> Bool {
+  if id == trailer { return @takes.trailer + @takes.raft > 0 }
+  if id == raft { @takes.raft > 0 } else { id >= 2 and @takes.people > 0 }
+}
+
+// The ticks that one mover gives to a stop at which `moved` get on, or off.
+fn Tiny.share(self, run: Run, id: Int, moved: [Int]) -> Int {
+  passengers = moved.filter(each => 2 <= each <= guest and each != run.driver)
+  if 2 <= id <= guest and id != run.driver { return @takes.people * Int(moved.has(id)) }
+  @takes.people * Int(not passengers.is_empty())
+    + @takes.raft * Int(moved.has(raft))
+    + @takes.trailer * Int(moved.has(trailer))
+}
+
+fn Tiny.driven(self, world: World, run: Run, to: Int, now: Int) -> World? {
+  from = world.place[run.truck]
+  if to == from { return none }
+  on = run.load.filter(id => world.kept_on[id] is none)
+  off = run.load.filter(id => not run.staying.has(id))
+  var next = copy world
+  for id in run.load {
+    free_at = now + @road(from, to) + @share(run, id, off)
+    if not next.move(id, from, to, now - @share(run, id, on), free_at) { return none }
+    next.kept_on[id] = if run.staying.has(id) { some(run.truck) } else { none }
+  }
+
+  next
 }
 
 // Only there to keep the number of worlds down: can everyone still keep their next appointment?
 fn Tiny.has_hope(self, world: World, now: Int) -> Bool {
   for id in 0..7 {
-    (to, due) = if now < @launch and @afloat.has(id) { (top, @launch) } else { (@homes[id], @end) }
-    if max(world.free_at[id], now) + @road(world.place[id], to) > due { return false }
+    (to, due) = if now < @launch and @afloat.has(id) { (top, @due(id)) } else { (@homes[id], @end) }
+    leaves = if world.place[id] == to { world.free_at[id] } else { max(world.free_at[id], now) }
+    if leaves + @road(world.place[id], to) > due { return false }
   }
 
   true
 }
 
+// Leaves out each world that's no better for anyone than another with everything in the same place.
+fn unbeaten(worlds: [World]) -> Set<World> {
+  var kept = Set<World>()
+  for _, alike in worlds.group_by(world => (world.place, world.kept_on)) {
+    var best = List<World>()
+    for world in alike {
+      if best.any(other => other.is_as_good_as(world)) { continue }
+      best.retain(other => not world.is_as_good_as(other))
+      best.push(world)
+    }
+
+    kept.extend(best)
+  }
+
+  kept
+}
+
+fn World.is_as_good_as(self, other: World) -> Bool {
+  for id in 0..7 {
+    if @free_at[id] > other.free_at[id] { return false }
+  }
+
+  @left_at is none or (@left_at is some(mine) and other.left_at is some(theirs) and mine >= theirs)
+}
+
 // Returns the fewest minutes that the guest can be out, or none if there's no plan.
 fn shortest_outing(day: Tiny) -> Int? {
-  var worlds = Set.of([World { place: day.homes, free_at: [0; 7] }])
+  takes = day.takes
+  longest_notice = max(takes.people + takes.raft + takes.trailer, takes.rigging + takes.briefing)
+  var worlds = Set.of([World { place: day.homes, free_at: [0; 7], kept_on: [none; 7] }])
   for now in 0..day.end {
     if now == day.launch {
-      ready = worlds.keys().filter(world => day.afloat.all(id => world.is_at(id, top, now)))
-      worlds = Set.of(ready.map(world => world.moved(day.afloat, bottom, now, now + 2)))
+      worlds = Set.of(worlds.keys().filter_map(world => day.launched(world)))
     }
 
     for truck in trucks {
       for world in worlds.keys() {
         if world.free_at[truck] > now { continue }
-        for load in day.loads(world, truck, now) {
+        for run in day.runs(world, truck, now) {
           for to in 0..3 {
-            ticks = day.road(world.place[truck], to)
-            next = world.moved(load, to, now, now + ticks)
-            if ticks > 0 and day.has_hope(next, now) { worlds.add(next) }
+            if day.driven(world, run, to, now) is some(next) and day.has_hope(next, now) {
+              worlds.add(next)
+            }
           }
         }
       }
     }
 
-    // Forget when each mover but the guest became free, so that like worlds merge.
-    worlds = Set.of(worlds.keys().map(world => {
+    // Forget how long ago each mover but the guest became free, so that like worlds merge.
+    worlds = unbeaten(worlds.keys().map(world => {
       var merged = copy world
       for id in 0..7 {
-        if id != guest { merged.free_at[id] = max(merged.free_at[id], now + 1) }
+        if id != guest {
+          merged.free_at[id] = max(merged.free_at[id], now + 1 - longest_notice)
+        }
       }
 
       merged
@@ -128,6 +256,7 @@ fn shortest_outing(day: Tiny) -> Int? {
 
   worlds.keys()
     .filter(world => world.place == day.homes and world.free_at.all(time => time <= day.end))
+    .filter(world => world.kept_on.all(truck => truck is none))
     .map(world => 10 * (world.free_at[guest] - (world.left_at else panic("the guest had a trip"))))
     .min()
 }
@@ -163,11 +292,15 @@ fn Tiny.as_json(self) -> Text {
   )
   """
     \{"ends": "{clock.format(10 * @end)}", "landings": ["Top", "Bottom"], "places": ["Base"],
+     "stop_minutes": \{"people": {10 * @takes.people}, "raft": {10 * @takes.raft},
+       "trailer": {10 * @takes.trailer}},
      "roads": [{roads.join(", ")}], "vehicles": [{vehicles.join(", ")}], "staff": [{members.join(", ")}],
      "trailers": [{@entry(trailer, `"name": "Trailer", "raft_spaces": 1`)}],
      "rafts": [{@entry(raft, `"names": ["Red"]`)}], "guests": [{@entry(guest, `"names": ["Ann"]`)}],
      "trips": [\{"name": "Trip", "from": "Top", "to": "Bottom", "rafts": ["Red"],
        "people": {listed(@afloat.filter(id => id != raft))},
+       "rigging": {10 * @takes.rigging}, "briefing": {10 * @takes.briefing},
+       "derigging": {10 * @takes.derigging},
        "launches": "{clock.format(10 * @launch)}", "lands": "{clock.format(10 * @launch + 20)}"}]}
     """
 }
@@ -178,8 +311,8 @@ fn planned_outing(tiny: Tiny) -> Int? {
     return none
   }
 
-  legs = trail(plan.legs, mover(plan.day, "Ann"))
-  legs[legs.size - 1].arrives - legs[0].departs
+  times = itinerary.times_shown(plan, mover(plan.day, "Ann"))
+  times[times.size - 1].until - times[0].from
 }
 
 test "a tiny day gets a plan if it has one, and its guest loses no more time than need be" {
@@ -194,4 +327,26 @@ test "a tiny day gets a plan if it has one, and its guest loses no more time tha
 
   // Both kinds of day were tried.
   expect 15 <= possible <= 50
+}
+
+test "so does a tiny day whose stops and jobs take time, with a few exceptions" {
+  set_time_limit(600s)
+  var possible = 0, differences = List<(Int, Int?, Int?)>()
+  for seed in 0..36 {
+    day = timed_tiny_day(seed)
+    (planned, best) = (planned_outing(day), shortest_outing(day))
+    if planned != best { differences.push((seed, planned, best)) }
+    possible += Int(best is not none)
+  }
+
+  // On the first three, the guest waits ten minutes to save more drives. The model ignores driving,
+  // but a plan is judged by it too. The last is a real miss, which a far higher effort finds: its
+  // plan drives the guest there and back for nothing, so that she's already aboard at a later stop.
+  expect differences == [
+    (11, some(90), some(80)),
+    (13, some(70), some(60)),
+    (31, some(50), some(40)),
+    (32, none, some(80)),
+  ]
+  expect 10 <= possible <= 26
 }
