@@ -1,6 +1,6 @@
 // What must never happen to the people who follow a plan, put from their side. These are proved of
 // every Plan, and would fail if the rules had a hole in them.
-import ./day { Day, MoverId }
+import ./day { Day, MoverId, TripId }
 import ./loading
 import ./plan { Leg, Plan, Rig, trail }
 import ./rules { are_in_a_row, carries, legs_of, role, whereabouts }
@@ -135,4 +135,64 @@ pub proof fn a_vehicle_starts_and_ends_empty(plan: Plan, at: Int, rig: Rig, id: 
     or any earlier in 0..at { plan.legs[earlier].aboard.has(rig.vehicle) }
   claim loading.of_drive(plan.day, plan.legs, at, rig).getting_off.has(id)
     or any later in at + 1..plan.legs.size { plan.legs[later].aboard.has(rig.vehicle) }
+}
+
+// No raft is left on a trailer that's unhitched.
+pub proof fn no_raft_is_left_on_a_trailer(
+  plan: Plan,
+  at: Int,
+  rig: Rig,
+  trailer: MoverId,
+  raft: MoverId,
+) {
+  require 0 <= at < plan.legs.size, plan.legs[at].way == :road(rig), rig.trailer == trailer
+  require plan.legs[at].aboard.has(raft), role(plan.day, raft) is some(:raft)
+
+  claim if loading.of_drive(plan.day, plan.legs, at, rig).getting_off.has(trailer) {
+    loading.of_drive(plan.day, plan.legs, at, rig).getting_off.has(raft)
+  }
+}
+
+// Nobody is on the road, or on another trip, at any time from their briefing to their landing. For
+// staff and rafts, that runs from the rigging to the end of the derigging.
+pub proof fn nobody_is_called_away_from_a_trip(
+  plan: Plan,
+  at: Int,
+  other: Int,
+  trip: TripId,
+  id: MoverId,
+) {
+  require 0 <= at < plan.legs.size, 0 <= other < plan.legs.size, other != at
+  require plan.legs[at].way == :river(trip), Int(id) < plan.day.movers.size
+  require plan.legs[at].aboard.has(id), plan.legs[other].aboard.has(id)
+
+  claim plan.day.trips.get(Int(trip)) is some(booked) and {
+    leg = plan.legs[other]
+    briefed_at = booked.launches - booked.briefing
+    (leg.arrives <= briefed_at or booked.lands <= leg.departs)
+      and (plan.day.movers[id].role is :guest
+        or leg.arrives <= briefed_at - booked.rigging
+        or booked.lands + booked.derigging <= leg.departs)
+  }
+}
+
+// A vehicle stands still for long enough to do all that its drivers are told to do between two of
+// its drives, one job after another.
+pub proof fn no_vehicle_leaves_half_loaded(plan: Plan, vehicle: MoverId, first: Int, second: Int) {
+  require role(plan.day, vehicle) is some(:vehicle(_)),
+    are_in_a_row(plan.legs, vehicle, first, second)
+
+  claim plan.legs[first].way is :road(first_rig)
+    and plan.legs[second].way is :road(second_rig)
+    and plan.legs[second].departs - plan.legs[first].arrives
+      >= rules.stop_length(
+        plan.day,
+        first_rig,
+        rules.getting_off(plan.day, plan.legs, first, first_rig),
+      )
+        + rules.stop_length(
+          plan.day,
+          second_rig,
+          rules.getting_on(plan.day, plan.legs, second, second_rig),
+        )
 }

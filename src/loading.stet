@@ -39,13 +39,18 @@ pub fn of_drive(day: Day, legs: [Leg], at: Int, rig: Rig) -> Loading {
     carried.has(id) == (legs[at].aboard.has(id) and id != rig.vehicle)
   }
 
+  already_aboard = carried.filter(id => not gets_on(day, legs, at, rig, id))
+  prove every id: MoverId {
+    already_aboard.has(id) == (carried.has(id) and has_stayed(day, legs, rig.vehicle, id, at))
+  }
+
   drives_on = last_leg(legs, at, rig.vehicle) is some(last)
     and last_leg(legs, at, rig.driver) == last
     and legs[last].way is :road(last_rig)
     and last_rig.driver == rig.driver
 
   Loading {
-    already_aboard: carried.filter(id => not gets_on(day, legs, at, rig, id)),
+    already_aboard,
     getting_on: carried.filter(id => gets_on(day, legs, at, rig, id)),
     getting_off: carried.filter(id => gets_off(day, legs, at, rig, id)),
     is_takeover: not drives_on,
@@ -75,7 +80,7 @@ pub fn gets_off(day: Day, legs: [Leg], at: Int, rig: Rig, id: MoverId) -> Bool {
 fn stays_on(day: Day, legs: [Leg], id: MoverId, first: Int, second: Int) -> Bool {
   require 0 <= first < second < legs.size
 
-  if day.movers[id].role is :raft
+  if day.movers.get(Int(id))?.role is some(:raft)
       and legs[first].way is :road(rig)
       and rig.trailer is some(trailer)
       and not goes_on(legs, trailer, first, second) {

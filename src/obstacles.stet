@@ -5,7 +5,7 @@ import ./day { Day, Mover, MoverId, Trip }
 import ./fleet { Outfit }
 import ./plan { Leg }
 import ./roads { PlaceId, can_drive }
-import ./rules { carries, has_a_plan, whereabouts }
+import ./rules { busy_from, busy_until, carries, due_for, free_after, has_a_plan, whereabouts }
 
 part proofs/obstacles
 
@@ -33,7 +33,7 @@ fn transfers(day: Day, id: MoverId) -> List<Transfer> {
 
   mover = day.movers[id]
   booked = day.trips.filter(each => each.aboard.has(id)).sorted_by(each => each.launches)
-  prove if has_clear_diary(day, id) { are_apart(booked) }
+  prove if has_clear_diary(day, id) { are_apart(day, id, booked) }
   prove every trip in booked { day.trips.has(trip) and trip.aboard.has(id) }
 
   var found = List<Transfer>(), from = mover.start, free_at = mover.earliest
@@ -45,7 +45,7 @@ fn transfers(day: Day, id: MoverId) -> List<Transfer> {
     invariant if at == 0 {
       from == mover.start and free_at == mover.earliest
     } else {
-      from == booked[at - 1].to and free_at == booked[at - 1].free_at(mover.role)
+      from == booked[at - 1].to and free_at == free_after(day, booked[at - 1], id)
     }
 
     due_at = trip.due_at(mover.role)

@@ -147,6 +147,17 @@ fn is_unhurried(day: Day, legs: [Leg], id: MoverId) -> Bool {
   mover = day.movers[id]
   var free_at: Int = mover.earliest
   for at, leg in legs {
+    invariant mover.earliest <= free_at
+    invariant every done in 0..at {
+      if legs[done].aboard.has(id) {
+        rules.busy_until(day, legs, done, id) <= free_at and rules.has_time_for(day, legs, done, id)
+      }
+    }
+
+    invariant free_at == mover.earliest or any done in 0..at {
+      legs[done].aboard.has(id) and rules.busy_until(day, legs, done, id) == free_at
+    }
+
     if not leg.aboard.has(id) { continue }
     time = busy.on_leg(day, legs, at, id)
     if time.from < free_at or time.until > mover.latest { return false }

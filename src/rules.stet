@@ -154,21 +154,24 @@ pub spec fn will_stay(day: Day, legs: [Leg], vehicle: MoverId, mover: MoverId, a
   any next in at + 1..legs.size { stays_aboard(day, legs, vehicle, mover, at, next) }
 }
 
-// All that each leg asks of the mover lies within its hours, and overlaps nothing else that it
-// does.
 pub spec fn has_full_time(day: Day, legs: [Leg], id: MoverId) -> Bool {
-  mover = day.movers.get(Int(id)) else return true
   every at in 0..legs.size {
-    if legs[at].aboard.has(id) {
-      mover.earliest <= busy_from(day, legs, at, id)
-        and busy_until(day, legs, at, id) <= mover.latest
-        and every earlier in 0..at {
-          if legs[earlier].aboard.has(id) {
-            busy_until(day, legs, earlier, id) <= busy_from(day, legs, at, id)
-          }
-        }
-    }
+    if legs[at].aboard.has(id) { has_time_for(day, legs, at, id) }
   }
+}
+
+// All that `legs[at]` asks of the mover lies within its hours, and after all that it did before.
+pub spec fn has_time_for(day: Day, legs: [Leg], at: Int, id: MoverId) -> Bool {
+  require 0 <= at < legs.size
+
+  mover = day.movers.get(Int(id)) else return true
+  mover.earliest <= busy_from(day, legs, at, id)
+    and busy_until(day, legs, at, id) <= mover.latest
+    and every earlier in 0..at {
+      if legs[earlier].aboard.has(id) {
+        busy_until(day, legs, earlier, id) <= busy_from(day, legs, at, id)
+      }
+    }
 }
 
 // When a mover on `legs[at]` is first needed for it.
@@ -181,12 +184,7 @@ pub spec fn busy_from(day: Day, legs: [Leg], at: Int, id: MoverId) -> Int {
     } else {
       0
     }
-    :road(rig) => legs[at].departs - share_of_stop(
-      day,
-      rig,
-      id,
-      legs[at].aboard.filter(each => not has_stayed(day, legs, rig.vehicle, each, at)),
-    )
+    :road(rig) => legs[at].departs - share_of_stop(day, rig, id, getting_on(day, legs, at, rig))
   }
 }
 
@@ -200,21 +198,29 @@ pub spec fn busy_until(day: Day, legs: [Leg], at: Int, id: MoverId) -> Int {
     } else {
       0
     }
-    :road(rig) => legs[at].arrives + share_of_stop(
-      day,
-      rig,
-      id,
-      legs[at].aboard.filter(each => not will_stay(day, legs, rig.vehicle, each, at)),
-    )
+    :road(rig) => legs[at].arrives + share_of_stop(day, rig, id, getting_off(day, legs, at, rig))
   }
+}
+
+pub spec fn getting_on(day: Day, legs: [Leg], at: Int, rig: Rig) -> [MoverId] {
+  require 0 <= at < legs.size
+
+  legs[at].aboard.filter(id => not has_stayed(day, legs, rig.vehicle, id, at))
+}
+
+pub spec fn getting_off(day: Day, legs: [Leg], at: Int, rig: Rig) -> [MoverId] {
+  require 0 <= at < legs.size
+
+  legs[at].aboard.filter(id => not will_stay(day, legs, rig.vehicle, id, at))
 }
 
 // The minutes that one mover on a drive gives to a stop at which `moved` get on, or get off.
 pub spec fn share_of_stop(day: Day, rig: Rig, id: MoverId, moved: [MoverId]) -> Int {
-  if is_passenger(day, rig, id) {
-    return if moved.has(id) { day.stop_minutes.people } else { 0 }
-  }
+  if not is_passenger(day, rig, id) { return stop_length(day, rig, moved) }
+  if moved.has(id) { day.stop_minutes.people } else { 0 }
+}
 
+pub spec fn stop_length(day: Day, rig: Rig, moved: [MoverId]) -> Int {
   has_people = moved.any(each => is_passenger(day, rig, each))
   has_trailer = rig.trailer is some(trailer) and moved.has(trailer)
   day.stop_minutes.raft * moved.count(each => role(day, each) is some(:raft))

@@ -1,5 +1,5 @@
-// Why a day that has a plan has no obstacle. In any plan a mover's trips don't overlap, and it gets
-// from each to the next by drives alone, which add up to a route.
+// Why a day that has a plan has no obstacle. In any plan a mover's trips don't overlap, counting
+// their jobs, and it gets from each to the next by drives alone, which add up to a route.
 part of obstacles
 
 spec fn covers(outfits: [Outfit], day: Day, id: MoverId) -> Bool {
@@ -8,13 +8,14 @@ spec fn covers(outfits: [Outfit], day: Day, id: MoverId) -> Bool {
   }
 }
 
-spec fn is_apart(one: Trip, other: Trip) -> Bool {
-  one.lands <= other.launches or other.lands <= one.launches
+spec fn is_apart(day: Day, id: MoverId, one: Trip, other: Trip) -> Bool {
+  free_after(day, one, id) <= due_for(day, other, id)
+    or free_after(day, other, id) <= due_for(day, one, id)
 }
 
-spec fn are_apart(trips: [Trip]) -> Bool {
+spec fn are_apart(day: Day, id: MoverId, trips: [Trip]) -> Bool {
   every second in 0..trips.size {
-    every first in 0..second { is_apart(trips[first], trips[second]) }
+    every first in 0..second { is_apart(day, id, trips[first], trips[second]) }
   }
 }
 
@@ -24,13 +25,13 @@ spec fn has_clear_diary(day: Day, id: MoverId) -> Bool {
     and mover.earliest <= mover.latest
     and (every trip in day.trips {
       if trip.aboard.has(id) {
-        mover.earliest <= trip.launches and trip.lands <= mover.latest
+        mover.earliest <= due_for(day, trip, id) and free_after(day, trip, id) <= mover.latest
       }
     })
     and every second in 0..day.trips.size {
       every first in 0..second {
         if day.trips[first].aboard.has(id) and day.trips[second].aboard.has(id) {
-          is_apart(day.trips[first], day.trips[second])
+          is_apart(day, id, day.trips[first], day.trips[second])
         }
       }
     }
@@ -39,20 +40,22 @@ spec fn has_clear_diary(day: Day, id: MoverId) -> Bool {
 spec fn is_set_down(day: Day, id: MoverId, place: PlaceId, time: Int) -> Bool {
   (day.movers.get(Int(id)) is some(mover) and mover.start == place and mover.earliest == time)
     or any trip in day.trips {
-      trip.aboard.has(id) and trip.to == place and trip.lands == time
+      trip.aboard.has(id) and trip.to == place and free_after(day, trip, id) == time
     }
 }
 
 spec fn is_due(day: Day, id: MoverId, place: PlaceId, time: Int) -> Bool {
   (day.movers.get(Int(id)) is some(mover) and mover.overnight == place and mover.latest == time)
     or any trip in day.trips {
-      trip.aboard.has(id) and trip.from == place and trip.launches == time
+      trip.aboard.has(id) and trip.from == place and due_for(day, trip, id) == time
     }
 }
 
 spec fn is_ashore(day: Day, id: MoverId, from: Int, until: Int) -> Bool {
   every trip in day.trips {
-    if trip.aboard.has(id) { trip.lands <= from or until <= trip.launches }
+    if trip.aboard.has(id) {
+      free_after(day, trip, id) <= from or until <= due_for(day, trip, id)
+    }
   }
 }
 
@@ -106,39 +109,46 @@ spec fn leg_of(day: Day, legs: [Leg], trip: Int) -> Int {
   legs.find_where(leg => leg.way is :river(id) and Int(id) == trip) else 0
 }
 
-proof fn time_moves_on(day: Day, legs: [Leg], mover: Int, first: Int, second: Int) {
-  require 0 <= mover < day.movers.size, 0 <= first <= second <= legs.size, rules.all_kept(day, legs)
-  claim whereabouts(day, legs[..first], mover).since
-    <= whereabouts(day, legs[..second], mover).since
-
-  if first < second { time_moves_on(day, legs, mover, first, second - 1) }
+// A leg keeps its movers busy for at least as long as it moves.
+proof fn busy_while_moving(day: Day, legs: [Leg], id: MoverId, at: Int) {
+  require 0 <= at < legs.size, rules.all_kept(day, legs)
+  claim busy_from(day, legs, at, id) <= legs[at].departs < legs[at].arrives
+  claim legs[at].arrives <= busy_until(day, legs, at, id)
 }
 
 proof fn diary_is_clear(day: Day, legs: [Leg], id: MoverId) {
   require Int(id) < day.movers.size, rules.all_kept(day, legs)
   claim has_clear_diary(day, id)
 
-  time_moves_on(day, legs, Int(id), 0, legs.size)
+  prove rules.has_full_time(day, legs, id)
+
+  time_moves_on(day, legs, Int(id), legs.size)
   prove every at, trip in day.trips {
     if trip.aboard.has(id) {
-      day.movers[id].earliest <= trip.launches and trip.lands <= day.movers[id].latest
+      day.movers[id].earliest <= due_for(day, trip, id)
+        and free_after(day, trip, id) <= day.movers[id].latest
     }
   } by {
-    time_moves_on(day, legs, Int(id), 0, leg_of(day, legs, at))
-    time_moves_on(day, legs, Int(id), leg_of(day, legs, at) + 1, legs.size)
+    busy_while_moving(day, legs, id, leg_of(day, legs, at))
   }
 
   prove every second in 0..day.trips.size {
     every first in 0..second {
       if day.trips[first].aboard.has(id) and day.trips[second].aboard.has(id) {
-        is_apart(day.trips[first], day.trips[second])
+        is_apart(day, id, day.trips[first], day.trips[second])
       }
     }
   } by {
-    one = leg_of(day, legs, first)
-    other = leg_of(day, legs, second)
-    time_moves_on(day, legs, Int(id), min(one, other) + 1, max(one, other))
+    busy_while_moving(day, legs, id, leg_of(day, legs, first))
+    busy_while_moving(day, legs, id, leg_of(day, legs, second))
   }
+}
+
+proof fn time_moves_on(day: Day, legs: [Leg], mover: Int, done: Int) {
+  require 0 <= mover < day.movers.size, 0 <= done <= legs.size, rules.all_kept(day, legs)
+  claim day.movers[mover].earliest <= whereabouts(day, legs[..done], mover).since
+
+  if done > 0 { time_moves_on(day, legs, mover, done - 1) }
 }
 
 proof fn transfer_is_made(day: Day, legs: [Leg], id: MoverId, transfer: Transfer) {
@@ -146,57 +156,84 @@ proof fn transfer_is_made(day: Day, legs: [Leg], id: MoverId, transfer: Transfer
   claim is_possible(day, id, transfer)
 
   landed = day.trips.find_where(
-    trip => trip.aboard.has(id) and trip.to == transfer.from and trip.lands == transfer.free_at
+    trip => trip.aboard.has(id)
+      and trip.to == transfer.from
+      and free_after(day, trip, id) == transfer.free_at
   )
   launching = day.trips.find_where(
-    trip => trip.aboard.has(id) and trip.from == transfer.to and trip.launches == transfer.due_at
+    trip => trip.aboard.has(id)
+      and trip.from == transfer.to
+      and due_for(day, trip, id) == transfer.due_at
   )
   first = if landed is some(trip) { leg_of(day, legs, trip) + 1 } else { 0 }
   done = if launching is some(trip) { leg_of(day, legs, trip) } else { legs.size }
 
   // So the transfer spans legs[first..done]. Those can't be the wrong way round, since the mover is
   // free before it's due.
-  if done < first { time_moves_on(day, legs, Int(id), done + 1, first) }
-  drives_add_up(day, legs, id, first, done, transfer.due_at)
+  prove rules.has_full_time(day, legs, id)
+  if first > 0 { busy_while_moving(day, legs, id, first - 1) }
+  if done < legs.size { busy_while_moving(day, legs, id, done) }
+  prove first <= done
+  prove every at in first..done {
+    is_driven_within(legs[at], id, transfer.free_at, transfer.due_at)
+  } by {
+    busy_while_moving(day, legs, id, at)
+  }
+
+  drives_add_up(day, legs, id, first, done, transfer.free_at, transfer.due_at)
 }
 
-// A mover with no trip before `until` can only have gone by road.
-proof fn drives_add_up(day: Day, legs: [Leg], id: MoverId, first: Int, done: Int, until: Int) {
+spec fn is_driven_within(leg: Leg, id: MoverId, since: Int, until: Int) -> Bool {
+  if leg.aboard.has(id) {
+    leg.way is :road(_) and since <= leg.departs and leg.arrives <= until
+  }
+}
+
+proof fn drives_add_up(
+  day: Day,
+  legs: [Leg],
+  id: MoverId,
+  first: Int,
+  done: Int,
+  since: Int,
+  until: Int,
+) {
   require Int(id) < day.movers.size, 0 <= first <= done <= legs.size, rules.all_kept(day, legs)
+  require since <= until, every at in first..done { is_driven_within(legs[at], id, since, until) }
 
   spec start = whereabouts(day, legs[..first], Int(id))
   spec finish = whereabouts(day, legs[..done], Int(id))
-  claim if finish.since <= until and is_ashore(day, id, start.since, until) {
-    can_get(day, id, start.place, finish.place, until - start.since)
-  }
+  claim can_get(day, id, start.place, finish.place, until - since)
 
   decreases done
 
-  if first == done or finish.since > until or not is_ashore(day, id, start.since, until) { return }
+  if first == done { return }
   leg = legs[done - 1]
   if not carries(leg, Int(id)) {
-    drives_add_up(day, legs, id, first, done - 1, until)
+    drives_add_up(day, legs, id, first, done - 1, since, until)
     return
   }
 
-  time_moves_on(day, legs, Int(id), first, done - 1)
+  prove rules.has_full_time(day, legs, id)
+  busy_while_moving(day, legs, id, done - 1)
+  prove every at in first..done - 1 { is_driven_within(legs[at], id, since, leg.departs) } by {
+    busy_while_moving(day, legs, id, at)
+  }
 
-  // This leg leaves after the mover came ashore and ends by `until`, so it can't be a trip.
-  prove leg.way is :road(_)
-  drives_add_up(day, legs, id, first, done - 1, leg.departs)
+  drives_add_up(day, legs, id, first, done - 1, since, leg.departs)
   roads.routes_join(
     day.map.roads,
     Int(start.place),
     Int(leg.from),
     Int(leg.to),
-    leg.departs - start.since,
+    leg.departs - since,
     leg.arrives - leg.departs,
   )
   roads.more_time_will_do(
     day.map.roads,
     Int(start.place),
     Int(leg.to),
-    leg.arrives - start.since,
-    until - start.since,
+    leg.arrives - since,
+    until - since,
   )
 }
