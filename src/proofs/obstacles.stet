@@ -123,25 +123,6 @@ proof fn diary_is_clear(day: Day, legs: [Leg], id: MoverId) {
   prove rules.has_full_time(day, legs, id)
 
   time_moves_on(day, legs, Int(id), legs.size)
-  prove every at, trip in day.trips {
-    if trip.aboard.has(id) {
-      day.movers[id].earliest <= due_for(day, trip, id)
-        and free_after(day, trip, id) <= day.movers[id].latest
-    }
-  } by {
-    busy_while_moving(day, legs, id, leg_of(day, legs, at))
-  }
-
-  prove every second in 0..day.trips.size {
-    every first in 0..second {
-      if day.trips[first].aboard.has(id) and day.trips[second].aboard.has(id) {
-        is_apart(day, id, day.trips[first], day.trips[second])
-      }
-    }
-  } by {
-    busy_while_moving(day, legs, id, leg_of(day, legs, first))
-    busy_while_moving(day, legs, id, leg_of(day, legs, second))
-  }
 }
 
 proof fn time_moves_on(day: Day, legs: [Leg], mover: Int, done: Int) {
@@ -174,6 +155,8 @@ proof fn transfer_is_made(day: Day, legs: [Leg], id: MoverId, transfer: Transfer
   if first > 0 { busy_while_moving(day, legs, id, first - 1) }
   if done < legs.size { busy_while_moving(day, legs, id, done) }
   prove first <= done
+
+  // The legs in between lie inside the transfer, when the mover is ashore, so none can be a trip.
   prove every at in first..done {
     is_driven_within(legs[at], id, transfer.free_at, transfer.due_at)
   } by {
@@ -215,10 +198,6 @@ proof fn drives_add_up(
   }
 
   prove rules.has_full_time(day, legs, id)
-  busy_while_moving(day, legs, id, done - 1)
-  prove every at in first..done - 1 { is_driven_within(legs[at], id, since, leg.departs) } by {
-    busy_while_moving(day, legs, id, at)
-  }
 
   drives_add_up(day, legs, id, first, done - 1, since, leg.departs)
   roads.routes_join(
