@@ -298,7 +298,7 @@ fn Chooser.saves_unhitching(self, vehicle: MoverId, trailer: MoverId, slot: Slot
 }
 
 fn Chooser.weigh(edit self, slot: Slot, is_new: Bool, rig: Rig, room: Int, offer: Offer) {
-  if room == 0 or not offer.window.is_open() { return }
+  if room == 0 or not offer.window.is_open() or not @beats_best(offer.cost) { return }
   riders = min(room, @party_size)
   cost = @cost_of(offer, riders)
   if not @beats_best(cost) { return }
@@ -306,6 +306,7 @@ fn Chooser.weigh(edit self, slot: Slot, is_new: Bool, rig: Rig, room: Int, offer
   if @problem.has_stops { @weigh_with_stops(choice, offer) } else { @best = choice }
 }
 
+// This is never less than the offer's own cost.
 fn Chooser.cost_of(self, offer: Offer, riders: Int) -> Int {
   left_behind = 2 * @gap_cost(@role(), @gap.from, @gap.to) * (@party_size - riders) / @party_size
   strain = @taste.strain * max(offer.window.strain() - offer.old_strain, 0)
