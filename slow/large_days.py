@@ -9,5 +9,6 @@ import days
 from program import plan
 
 for trips in [12, 20]:
-    delays = plan(f"an ordinary day of {trips} trips", days.ordinary_day(0, trips), effort=1).delays
-    print(f"{trips} trips, {len(delays)} guests, longest wait {max(delay.waiting for delay in delays.values())} min")
+    for kind, each in [("ordinary", days.ordinary_day(0, trips)), ("timed", days.with_allowances(days.ordinary_day(0, trips), 0))]:
+        delays = plan(f"the {kind} day of {trips} trips", each, effort=1).delays
+        print(f"{trips} {kind} trips, {len(delays)} guests, longest wait {max(delay.waiting for delay in delays.values())} min")

@@ -28,9 +28,24 @@ def is_accepted(day, lines):
     return True
 
 
+def expect_damage_refused(day, rows):
+    output = run(day, effort=2).stdout
+    replay.check(day, output)
+    for row in rows:
+        assert row in output, f"the plan has no {row!r} to damage"
+
+    lines = output.splitlines(keepends=True)
+    names = [*replay.everyone(day), *day["landings"], *day["places"], *(trip["name"] for trip in day["trips"])]
+    for at, line in enumerate(lines):
+        for others in damaged(line, names) if line.strip() else []:
+            assert not is_accepted(day, lines[:at] + others + lines[at + 1:]), f"{others} passed for {line!r}"
+
+
+examples = pathlib.Path(__file__).parent.parent / "examples"
+
 # Zulu has nothing to do, Ann has hours between two trips, and Dee lands before the only taxi that can
 # reach her starts work. It changes drivers on her way. So any plan has every kind of row.
-day = json.loads((pathlib.Path(__file__).parent.parent / "examples/shuttle.json").read_text())
+day = json.loads((examples / "shuttle.json").read_text())
 day["staff"].append({"name": "Zulu", "start": "Base"})
 day["trips"].append({
     "name": "Late run", "from": "Boiling Pot", "to": "Rapid 10", "launches": "15:00", "lands": "16:00",
@@ -51,13 +66,7 @@ day["trips"].append({
     "people": ["Dee"], "rafts": ["Blue"],
 })
 
-output = run(day, effort=2).stdout
-replay.check(day, output)
-for row in ["People: ", "Rafts: ", "Already aboard: ", "pick up ", "unload ", "Leave ", "Wait ", "Break ", "Stays here", "All day", "Behind ", "at most"]:
-    assert row in output, f"the plan has no {row!r} to damage"
+expect_damage_refused(day, ["People: ", "Rafts: ", "Already aboard: ", "pick up ", "unload ", "Leave ", "Wait ", "Break ", "Stays here", "All day", "Behind ", "at most"])
 
-lines = output.splitlines(keepends=True)
-names = [*replay.everyone(day), *day["landings"], *day["places"], *(trip["name"] for trip in day["trips"])]
-for at, line in enumerate(lines):
-    for others in damaged(line, names) if line.strip() else []:
-        assert not is_accepted(day, lines[:at] + others + lines[at + 1:]), f"{others} passed for {line!r}"
+timed_day = json.loads((examples / "rigging.json").read_text())
+expect_damage_refused(timed_day, [*replay.JOBS_BEFORE, *replay.JOBS_AFTER, "Wait "])
