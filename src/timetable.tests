@@ -1,6 +1,7 @@
 import random { Rng }
-import ./day { Day, Mover, Trip, TripId, Vehicle }
-import ./plan { Plan, Rig, trail }
+import ./day { Day, Mover, StopMinutes, Trip, TripId, Vehicle }
+import ./itinerary
+import ./plan { Plan, Rig }
 import ./roads { PlaceId, Road, RoadMap }
 import ./samples { draft_of, drive, load, one_trip, one_trip_legs }
 
@@ -78,7 +79,8 @@ const west = PlaceId(1)
 const east = PlaceId(2)
 const mouth = PlaceId(3)
 
-data Sketch { day: Day, legs: List<Leg> = [] }
+// Each of a trip's jobs takes `job_minutes`.
+data Sketch { day: Day, job_minutes: Int, legs: List<Leg> = [] }
 
 fn Sketch.add_mover(edit self, take role: Role, start: PlaceId, overnight: PlaceId) -> MoverId {
   @day.movers.push(Mover { name: "", role, start, overnight, earliest: 300, latest: 1200 })
@@ -94,7 +96,19 @@ fn Sketch.add_drive(edit self, from: PlaceId, to: PlaceId, departs: Int) {
 
 fn Sketch.add_trip(edit self, from: PlaceId, to: PlaceId, launches: Int, aboard: [MoverId]) {
   (way, lands) = (plan.Way.river(TripId(@day.trips.size)), launches + 60)
-  @day.trips.push(Trip { name: "", from, to, launches, lands, aboard })
+  (rigging, briefing, derigging) = (@job_minutes, @job_minutes, @job_minutes)
+  @day.trips.push(Trip {
+    name: "",
+    from,
+    to,
+    launches,
+    lands,
+    aboard,
+    rigging,
+    briefing,
+    derigging,
+  })
+
   @legs.push(Leg { from, to, departs: launches, arrives: lands, way, aboard })
 }
 
@@ -112,20 +126,22 @@ fn Sketch.add_party(edit self, edit rng: Rng) {
   var people = List<MoverId>()
   for _ in 0..rng.between(1, 5) { people.push(@add_mover(role, start, overnight)) }
   for at in taken { @legs[at].aboard.extend(people) }
+  margin = 2 * @job_minutes + @day.stop_minutes.people
   if start == source {
-    @add_trip(source, first.from, first.departs - rng.between(60, 150), people)
+    @add_trip(source, first.from, first.departs - margin - rng.between(60, 150), people)
   }
 
   if overnight == mouth {
-    @add_trip(last.to, mouth, last.arrives + rng.between(0, 90), people)
+    @add_trip(last.to, mouth, last.arrives + margin + rng.between(0, 90), people)
   }
 }
 
 // Returns a day, and legs that keep its rules at some leisurely times.
-fn made_up_day(seed: Int) -> Sketch {
+fn made_up_day(seed: Int, is_timed: Bool) -> Sketch {
   roads = [Road { from: west, to: east, minutes: 10 }, Road { from: east, to: west, minutes: 10 }]
   map = RoadMap(["Source", "West", "East", "Mouth"], roads)
-  var sketch = Sketch { day: Day { map, movers: [], trips: [] } }, rng = random.new(seed)
+  day = Day { map, movers: [], trips: [], stop_minutes: StopMinutes { people: 2 * Int(is_timed) } }
+  var sketch = Sketch { day, job_minutes: 7 * Int(is_timed) }, rng = random.new(seed)
   for at in 0..drive_count {
     (from, to) = if rng.chance(0.5) { (west, east) } else { (east, west) }
     sketch.add_drive(from, to, 600 + 15 * at)
@@ -140,8 +156,8 @@ fn made_up_day(seed: Int) -> Sketch {
 fn burden(plan: Plan) -> (Int, Int, Int) {
   var guests = 0, staff = 0
   for id: MoverId, mover in plan.day.movers {
-    steps = trail(plan.legs, id)
-    minutes = steps[steps.size - 1].arrives - steps[0].departs
+    times = itinerary.times_shown(plan, id)
+    minutes = times[times.size - 1].until - times[0].from
     if mover.role is :guest { guests += minutes }
     if mover.role is :staff(_) { staff += minutes }
   }
@@ -167,12 +183,13 @@ fn shifted(timed: [Leg], chosen: Int, minutes: Int) -> List<Leg> {
 // Every rule on times is a least gap between two of them. So if any timetable is better, one is
 // that differs by just a minute, in one direction, on some set of drives.
 test "no other times for the same drives would be kinder to the guests, or else to the staff" {
-  sketch = made_up_day(each(0..300))
+  sketch = made_up_day(each(0..300), is_timed: each(false, true))
   timed = legs(Problem(sketch.day), draft_of(sketch.legs))
   least = burden(Plan.checked(sketch.day, timed))
   for chosen in 1..(1 << drive_count) {
     for minutes in [-1, 1] {
-      other = Plan.checked(sketch.day, shifted(timed, chosen, minutes)) catch :broken_trail(_) {
+      other = Plan.checked(sketch.day, shifted(timed, chosen, minutes)) catch :broken_trail(_)
+          | :rushed(_) {
         continue
       }
 
