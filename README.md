@@ -52,6 +52,7 @@ are written as `"07:30"`. A `?` marks what can be left out.
 | Field | What it holds |
 |-|-|
 | `starts`?, `ends`? | The working day, by default 00:00 to 24:00 |
+| `stop_minutes`? | The minutes that a stop takes for `people`?, for each `raft`? and for a `trailer`? |
 | `landings` | The landings' names, **from upstream to downstream** |
 | `places`? | The names of other places, such as the base, hotels and junctions |
 | `roads` | `from`, `to`, `minutes`, and `minutes_back`? if the way back differs |
@@ -59,13 +60,76 @@ are written as `"07:30"`. A `?` marks what can be left out.
 | `vehicles`? | `name`, `seats` (counting the driver's), `raft_spaces`? of its own, and the trailers that it `tows`? |
 | `staff`? | `name`, the vehicles that this person `drives`?, and the trailers that they may pull, as `tows`? |
 | `guests`?, `rafts`? | Groups, each with its `names` |
-| `trips` | `name`, the landings `from` and `to`, the times it `launches` and `lands`, and the names of its `people` and `rafts` |
+| `trips` | `name`, the landings `from` and `to`, the times it `launches` and `lands`, the names of its `people` and `rafts`, and its minutes of `rigging`?, `briefing`? and `derigging`? |
 
 Each trailer, vehicle, member of staff and group also has a `start` place, and an `overnight`? place,
 which is its start unless you say otherwise. Its own `earliest`? and `latest`? replace the day's hours.
 
-**Without `starts`, a transfer may leave at midnight,** if no trip sets its time. Loading takes no time
-in a plan, so put a margin in the road times, and rigging in the trip's.
+**Without `starts`, a transfer may leave at midnight,** if no trip sets its time.
+
+## Time for stops, rigging and briefings
+These fields are whole minutes from 0 to 1440, and 0 if they're left out. The day in
+[examples/rigging.json](examples/rigging.json) uses them all:
+
+```json
+{
+  "starts": "06:00", "ends": "18:00",
+  "stop_minutes": {"people": 3, "raft": 5, "trailer": 10},
+  "landings": ["Top", "Bottom"],
+  "places": ["Base"],
+  "roads": [
+    {"from": "Base", "to": "Top", "minutes": 15},
+    {"from": "Base", "to": "Bottom", "minutes": 30}
+  ],
+  "trailers": [{"name": "Flatbed", "raft_spaces": 1, "start": "Base"}],
+  "vehicles": [{"name": "Van", "seats": 5, "tows": ["Flatbed"], "start": "Base"}],
+  "rafts": [{"names": ["Red"], "start": "Base"}],
+  "staff": [
+    {"name": "Dube", "drives": ["Van"], "tows": ["Flatbed"], "start": "Base"},
+    {"name": "Gift", "start": "Base"}
+  ],
+  "guests": [{"names": ["Ann", "Bo"], "start": "Base"}],
+  "trips": [
+    {"name": "Run", "from": "Top", "to": "Bottom", "launches": "09:00", "lands": "11:00",
+     "people": ["Gift", "Ann", "Bo"], "rafts": ["Red"],
+     "rigging": 45, "briefing": 15, "derigging": 20}
+  ]
+}
+```
+
+| A trip's | Who and what it holds | When |
+|-|-|-|
+| `rigging` | Its staff and rafts, at the first landing | Until the briefing starts. The rafts then stay until the launch, so they're due by the briefing even with no rigging |
+| `briefing` | All its people, at the first landing | Until the launch |
+| `derigging` | Its staff and rafts, at the last landing | From when it lands. The guests are free at once |
+
+Each "At" line on a driver's page takes `people` once if it picks up or drops off anyone, `raft` for each
+raft, and `trailer` if it hitches or unhitches. That's the drive's "Loading", which ends as it leaves, or
+its "Unloading", which starts as it arrives. Both hold the vehicle, driver, trailer and rafts throughout.
+A passenger only needs the last `people` minutes to get on, or the first to get off.
+
+In the example, Gift and the raft go ahead, so that the guests are spared the rigging:
+
+```text
+Gift
+  07:24-07:27  Base            Getting on
+  07:27-07:42  Base -> Top     Ride in Van, driven by Dube
+  07:42-07:45  Top             Getting off
+  07:45-08:00  Top             Wait 15 min
+  08:00-08:45  Top             Rigging: Run
+  08:45-09:00  Top             Briefing: Run
+  09:00-11:00  Top -> Bottom   On the river: Run
+  11:00-11:20  Bottom          Derigging: Run
+  11:20-12:21  Bottom          Wait 1 h 01 min
+  12:21-12:24  Bottom          Getting on
+  12:24-12:54  Bottom -> Base  Ride in Van, driven by Dube
+  12:54-12:57  Base            Getting off
+  Overnight    Base
+```
+
+These rows aren't waiting, but sitting aboard at another's stop is. Under "The day" and on the pages of
+things, a drive's times are when it moves. A day with these fields takes two or three times as long to
+plan, and gains more from a higher `--effort`.
 
 ## What's proved, and what's tested
 The search isn't proved. **Its plan is checked on every run,** before anything is printed, and that
@@ -74,11 +138,14 @@ check is proved to pass a plan only if:
 - seats and raft spaces are never exceeded,
 - everyone and everything leaves from where it last arrived, no sooner than it arrived, and is at its
   overnight place in time,
-- each trip runs at its times with its own people and rafts, and
-- each drive has time enough for some chain of roads between its ends.
+- each trip runs at its times with its own people and rafts,
+- each drive has time enough for some chain of roads between its ends, and
+- each loading, unloading, rigging, briefing and derigging has its full time, within the hours of
+  everyone and everything that it needs, and overlaps nothing else that they do.
 
-It's proved to follow that a moving vehicle's driver was there beside it, that nobody misses a trip
-and that nobody is on two legs at once. These are proved too:
+It's proved to follow that a moving vehicle's driver was there beside it, that nobody misses a trip,
+that nobody is on two legs at once or on the road during their own rigging, briefing or derigging, and
+that a vehicle stands still for all of one drive's unloading and the next one's loading. These are proved too:
 - **Road times.** The map has just the file's roads, with their times there and back, and the time
   between two places is that of the quickest chain of them. The proof starts once the JSON is decoded.
 - **Itineraries.** The legs picked for an itinerary are just those that its owner is on, in order and
@@ -86,23 +153,30 @@ and that nobody is on two legs at once. These are proved too:
 - **What gets on and off.** Take off what's picked to get off after each drive, and put on what's picked
   to get on before the next. Then each drive has exactly its own people, rafts and trailer, and each
   vehicle starts and ends the day empty and unhitched. Just those get off whose own next leg isn't the
-  vehicle's next drive. The proof stops short of the text, so the lines' wording and order, leaving out
-  the driver's name, and when "Already aboard" is printed are only tested.
+  vehicle's next drive, and every raft when the trailer does. The proof stops short of the text, so the
+  lines' wording and order, leaving out the driver's name, and when "Already aboard" is printed are only
+  tested.
 - **"This day can't work."** The planner only gives that verdict if no plan could keep the rules
   above. The reasons that it prints, and that it spots such a day at all, are only tested.
 
 The proofs are about the day as it was read, and about runs that finish. They don't rule out a crash.
 
 Only tested:
-- **Reading the rest of the file:** seats, spaces, licenses, places, hours and trips. That's also
-  where an upstream trip is refused.
-- **The printed text.** A separate script follows the plans for some 200 made-up days, and checks the
+- **Reading the rest of the file:** seats, spaces, licenses, places, hours, trips and the minutes for
+  each job. That's also where an upstream trip is refused.
+- **The printed text.** A separate script follows the plans for some 350 made-up days, and checks the
   rules again from the file. It reads every line: the summary, the list under "The day", and each
   itinerary with its waits, breaks and notes. It has each driver do just what their own page says, and
-  compares the loads with "The day". It adds up the guests' "Wait" rows, and compares the summary.
+  compares the loads with "The day". It times each "At" line and each trip's jobs, and compares the rows.
+  It adds up the guests' "Wait" rows, and compares the summary.
+- **That a day without stop, rigging or briefing times keeps its plan.** On 28 made-up days, "The day" is
+  just what it was before there were such fields.
 - **That the drives are timed as well as they can be.** On 300 made-up days, no other times for the
-  same drives keep the guests out for less time in all.
+  same drives keep the guests out for less time in all. So it is on 300 more whose stops and trips'
+  jobs take time.
 - **That a plan is found, and keeps waits short.** On tiny days with one guest, the search is compared
   with trying everything. On days of two to four trips where no guest need lose a minute, it has to
   do as well as a known plan, and guests may lose a tenth of a minute each on average. On tighter
   days the best isn't known, so lost time and driving are only held near what the search gets now.
+  With time for stops and jobs, guests may lose three quarters of a minute each where none need be lost.
+  Made-up days with no minute to spare have to get a plan, but one of 36 tiny days has one that's missed.
