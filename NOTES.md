@@ -1,12 +1,13 @@
 # Notes
 
 ## Open questions about the spec
-- **Should time spent loading count against a plan?** Plans are judged as before, so a stop only costs
-  what it costs the guests. With time to spare, a driver may be told to unhitch a trailer and hitch it
-  again later, where towing it along would be less work.
-- **Do a guest's minutes of getting on and off count against a plan?** They aren't waiting, and the
-  summary leaves them out. But they're the guest's time, so the search counts them. Otherwise it would
-  make a guest change vehicles just to fill a wait.
+- **What should become of a pickup that can't go back to a round time?** Going back may start someone or
+  something before their hours, or call them away from a trip, as when the driver has only just landed.
+  Rules 3, 5 and 10 outrank the rounding. So that pickup is left off a round time, with no warning, and
+  the others are still rounded. It isn't moved later, and the day isn't refused.
+- **Which pickup is round, if only one of two can be?** The earlier one. No pickup is pushed off a round
+  time to put a later one on it. But one that can't be round anyway does leave earlier for a later one,
+  by no more than is needed.
 
 ## Rules that must always hold
 1. No vehicle moves without a driver who is in it, and who may drive it and tow its trailer.
@@ -24,8 +25,12 @@
 9. The summary's waiting is just what the "Wait" rows on the guests' pages add up to, guest by guest.
 10. Every loading, unloading, rigging, briefing and derigging has its full time, with everyone and
     everything that it needs there, within their own hours, and doing nothing else.
-11. A file with no `stop_minutes`, `rigging`, `briefing` or `derigging` gets the same drives, loads and
-    times as it did before there were such fields, and about as quickly.
+11. A file with no `stop_minutes`, `rigging`, `briefing`, `derigging` or `round_pickups` gets the same
+    drives, loads and times as it did before there were such fields, and about as quickly.
+12. Rounding pickups changes only times. Every drive keeps its route, vehicle, driver and load, and none
+    leaves later.
+13. A file without `round_pickups`, or with 1, gets just the output that it did before there was such a
+    field.
 
 ## Other rules
 The owner has settled these:
@@ -34,6 +39,9 @@ The owner has settled these:
 - How many people a raft holds is the booking's affair, and isn't checked.
 - `starts` is optional. A transfer that no trip ties down leaves as early as everyone's hours allow.
 - For now, a plan isn't saved.
+- Loading costs a plan only what it costs the guests. So with time to spare, a driver may unhitch a
+  trailer and hitch it again later, where towing it along would be less work.
+- A guest's getting on and off counts as their time when plans are judged, though it isn't waiting.
 
 What the pages say:
 - A person, raft or trailer *stays aboard* from one of a vehicle's drives to its next if those two
@@ -76,6 +84,10 @@ How a day is read and planned:
   vehicle counts as two minutes of driving for staff, and five for a raft or a trailer.
 - The drives are timed to cost the guests as few minutes as they can, in all. Within that the staff's
   days are kept short, and then each drive leaves as soon as it can.
+- Pickups are rounded after that, so the waiting that it adds has no say in which plan is chosen.
+- The drives that lead up to a pickup are the earlier ones of everyone and everything on its drive, and
+  those that lead up to them. A ride home moves if it's one of those, or if it shares the pickup's drive.
+- A guest who is only transferred has a pickup too. One whose day begins on the river has none.
 - A group of guests may be split among vehicles.
 - Guests never drive. Staff may drive and tow only what's listed for them, and a guide may drive
   before and after a trip.
