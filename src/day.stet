@@ -7,7 +7,11 @@ pub data Day {
   movers: List<Mover>,
   trips: List<Trip>,
   stop_minutes: StopMinutes = StopMinutes {},
+  round_pickups: RoundMinutes = 1,
 }
+
+// A time is round if it's a multiple of this. With 1, every time is.
+pub type RoundMinutes = Int where 1 <= it <= 60
 
 // What it takes, at one end of a drive, for all its passengers to get on or off, for each raft to
 // be loaded or unloaded, and for a trailer to be hitched or unhitched.

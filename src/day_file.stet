@@ -4,7 +4,7 @@ import json { Json }
 import scan
 import unicode
 import ./clock
-import ./day { Allowance, Day, Mover, MoverId, Role, StopMinutes, Trip, Vehicle }
+import ./day { Allowance, Day, Mover, MoverId, Role, RoundMinutes, StopMinutes, Trip, Vehicle }
 import ./roads { PlaceId, Road, RoadMap, RoadMinutes }
 
 pub data Mistake { message: Text }
@@ -20,6 +20,7 @@ data DayFile is Json {
   starts: Text = "00:00",
   ends: Text = "24:00",
   stop_minutes: StopMinutes = StopMinutes {},
+  round_pickups: RoundMinutes = 1,
   landings: List<Name>,
   places: List<Name> = [],
   roads: List<RoadEntry>,
@@ -86,7 +87,13 @@ pub fn read(source: [u8]) -> Day {
     fail Mistake { message: "two trips are named \"{name}\"" }
   }
 
-  Day { map, movers: take reader.movers, trips, stop_minutes: file.stop_minutes }
+  Day {
+    map,
+    movers: take reader.movers,
+    trips,
+    stop_minutes: file.stop_minutes,
+    round_pickups: file.round_pickups,
+  }
 }
 
 // Some of the library's messages give their line already.

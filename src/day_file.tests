@@ -95,6 +95,20 @@ test "the minutes for stops are whole, and each can be left out" {
     .contains("stop_minutes.{field}")
 }
 
+test "pickups are rounded to whole minutes from 1 to 60, and to 1 if that's left out" {
+  expect load(one_trip).round_pickups == 1
+
+  minutes = each(1, 7, 60)
+  day = load(one_trip, [(`"landings"`, "\"round_pickups\": {minutes}, \"landings\"")])
+  expect day.round_pickups == minutes
+}
+
+test "any other rounding is a mistake that names the field" {
+  value = each("0", "61", "-5", "2.5", "99999999999999999999", `"5"`, "null", "true", "[5]", `{}`)
+  expect complaint(`"landings"`, "\"round_pickups\": {value}, \"landings\"")
+    .contains("round_pickups")
+}
+
 test "a damaged file is read or refused, without a panic" (position: u16, new_byte: u8?) {
   var source = copy one_trip.bytes
   at = Int(position) % source.size
