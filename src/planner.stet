@@ -1,8 +1,10 @@
-// Plans a day: rules out the impossible, searches, and checks what the search found.
+// Plans a day: rules out the impossible, searches, checks what the search found, and rounds its
+// pickups.
 import parallel
 import random
 import ./day { Day }
 import ./obstacles
+import ./pickups
 import ./plan { Plan }
 import ./problem { Problem }
 import ./rules
@@ -40,9 +42,11 @@ pub fn plan_day(take day: Day, rounds: Int) -> Plan {
     fail NoPlan.not_found(best.gaps.map(gap => describe_gap(problem.day, gap)))
   }
 
-  Plan.checked(problem.day, timetable.legs(problem, best.draft)) catch _ {
+  timed = Plan.checked(problem.day, timetable.legs(problem, best.draft)) catch _ {
     panic("the search made a plan that breaks a rule")
   }
+
+  pickups.rounded(timed)
 }
 
 fn run_search(problem: Problem, rounds: Int, index: Int) -> Outcome {
