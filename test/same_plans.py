@@ -2,6 +2,8 @@
 """A day without allowances has to get the plan that it got before there were any.
 
 The digests are of the summary and "The day", as the last build without allowances printed them.
+
+Likewise, a day that doesn't round its pickups has to get all that the last build without rounding printed.
 """
 import hashlib
 import sys
@@ -24,3 +26,13 @@ for make, count, digest in [
     for spelled in [dict, with_zeros]:
         plans = [run(spelled(make(seed, 3)), effort=1).stdout.split("== Staff ==")[0] for seed in range(count)]
         assert hashlib.sha256("".join(plans).encode()).hexdigest().startswith(digest), f"{make.__name__} has other plans"
+
+for kind, chosen, digest in [
+    ("odd", [days.odd_day(seed) for seed in range(12)], "a32799e63270784a"),
+    ("timed planted", [days.timed_planted_day(seed, 2) for seed in range(12)], "11a0b3e52d91abf3"),
+    ("timed ordinary", [days.with_allowances(days.ordinary_day(seed, 2), seed) for seed in range(4)], "8e9c01dd1662e769"),
+]:
+    for field in [{}, {"round_pickups": 1}]:
+        results = [run(day | field, effort=1) for day in chosen]
+        output = "".join(f"{each.returncode}{each.stdout}{each.stderr}" for each in results)
+        assert hashlib.sha256(output.encode()).hexdigest().startswith(digest), f"{kind} days with {field} have other output"
