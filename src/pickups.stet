@@ -7,10 +7,20 @@ import ./plan { Leg, Plan }
 // Moves each pickup back to the last round time, and what leads up to it by no more than is needed.
 // A pickup isn't rounded if that would break a rule, or push an earlier one off a round time.
 pub fn rounded(take plan: Plan) -> Plan {
+  claim result.day == old plan.day
+  claim if old plan.day.round_pickups == 1 { result.legs == old plan.legs }
+
+  // Only the times change, and with them the order of the list.
+  claim any moved: List<Leg> {
+    is_permutation(result.legs, moved) and are_same_but_no_later(moved, old plan.legs)
+  }
+
   if plan.day.round_pickups == 1 { return plan }
 
   var legs = List<Leg>()
   for at, minutes in advances(plan) {
+    invariant are_same_but_no_later(legs, plan.legs[..at])
+
     leg = plan.legs[at]
     legs.push(Leg { ..leg, departs: leg.departs - minutes, arrives: leg.arrives - minutes })
   }
@@ -19,8 +29,22 @@ pub fn rounded(take plan: Plan) -> Plan {
   Plan.checked(plan.day, legs) catch _ { panic("rounding the pickups broke a rule") }
 }
 
+spec fn are_same_but_no_later(moved: [Leg], legs: [Leg]) -> Bool {
+  moved.size == legs.size and every at, leg in legs {
+    moved[at].from == leg.from
+      and moved[at].to == leg.to
+      and moved[at].way == leg.way
+      and moved[at].aboard == leg.aboard
+      and moved[at].departs <= leg.departs
+      and moved[at].arrives - moved[at].departs == leg.arrives - leg.departs
+  }
+}
+
 // Works back from the end of the day, so that each leg makes way for those that it leads up to.
 fn advances(plan: Plan) -> List<Int> {
+  claim result.size == plan.legs.size
+  claim every minutes in result { minutes >= 0 }
+
   (day, legs) = (plan.day, plan.legs)
   greatest = greatest_advances(plan)
   var found = List.filled(legs.size, 0)
