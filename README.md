@@ -53,6 +53,7 @@ are written as `"07:30"`. A `?` marks what can be left out.
 |-|-|
 | `starts`?, `ends`? | The working day, by default 00:00 to 24:00 |
 | `stop_minutes`? | The minutes that a stop takes for `people`?, for each `raft`? and for a `trailer`? |
+| `round_pickups`? | Puts guests' pickups on multiples of this many minutes |
 | `landings` | The landings' names, **from upstream to downstream** |
 | `places`? | The names of other places, such as the base, hotels and junctions |
 | `roads` | `from`, `to`, `minutes`, and `minutes_back`? if the way back differs |
@@ -131,9 +132,36 @@ These rows aren't waiting, but sitting aboard at another's stop is. Under "The d
 things, a drive's times are when it moves. A day with these fields takes two or three times as long to
 plan, and gains more from a higher `--effort`.
 
+## Pickups on round times
+`"round_pickups": 5` has guests ready at 08:20, and not at 08:24. It takes whole minutes from 1 to 60, and
+1 is the same as leaving it out. A time is round if it's a multiple of those minutes, counted from 00:00.
+
+A guest whose first leg is a drive has a *pickup*, which is when their page begins: the start of "Getting
+on", or else the departure. The day is planned and timed as usual. Then each pickup goes back to the last
+round time, along with its drive. The drives that lead up to it leave earlier by no more than is needed,
+and a pickup on one of those goes back to a round time in its turn. Every other drive keeps its time, so
+staff's times and rides home aren't rounded.
+
+The minutes left over are ordinary waiting, on the pages and in the summary. With that field added to the
+example above, Ann's page begins:
+
+```text
+Ann
+  08:20-08:23  Base            Getting on
+  08:23-08:38  Base -> Top     Ride in Van, driven by Dube
+  08:38-08:41  Top             Getting off
+  08:41-08:45  Top             Wait 4 min
+  08:45-09:00  Top             Briefing: Run
+```
+
+**A pickup isn't rounded if there's no room for it to go back.** That's when someone or something would
+start before their hours or be called away from a trip, or an earlier pickup would be pushed off a round
+time. It's common for a transfer that no trip ties down, which already leaves as early as it can. The plan
+is still printed, with no warning, and its other pickups are rounded.
+
 ## What's proved, and what's tested
-The search isn't proved. **Its plan is checked on every run,** before anything is printed, and that
-check is proved to pass a plan only if:
+The search isn't proved. **Its plan is checked on every run,** and again after any rounding, before
+anything is printed. That check is proved to pass a plan only if:
 - each drive has a driver aboard who may drive the vehicle and tow its trailer,
 - seats and raft spaces are never exceeded,
 - everyone and everything leaves from where it last arrived, no sooner than it arrived, and is at its
@@ -156,24 +184,30 @@ that a vehicle stands still for all of one drive's unloading and the next one's 
   vehicle's next drive, and every raft when the trailer does. The proof stops short of the text, so the
   lines' wording and order, leaving out the driver's name, and when "Already aboard" is printed are only
   tested.
+- **Rounding changes only times.** The step that rounds the pickups keeps every drive, with its route,
+  vehicle, driver, load and length, and makes none leave later. With 1, it changes nothing. Which drives
+  it moves, and how far, is only tested.
 - **"This day can't work."** The planner only gives that verdict if no plan could keep the rules
   above. The reasons that it prints, and that it spots such a day at all, are only tested.
 
 The proofs are about the day as it was read, and about runs that finish. They don't rule out a crash.
 
 Only tested:
-- **Reading the rest of the file:** seats, spaces, licenses, places, hours, trips and the minutes for
-  each job. That's also where an upstream trip is refused.
-- **The printed text.** A separate script follows the plans for some 350 made-up days, and checks the
+- **Reading the rest of the file:** seats, spaces, licenses, places, hours, trips, the minutes for
+  each job and `round_pickups`. That's also where an upstream trip is refused.
+- **The printed text.** A separate script follows the plans for some 450 made-up days, and checks the
   rules again from the file. It reads every line: the summary, the list under "The day", and each
   itinerary with its waits, breaks and notes. It has each driver do just what their own page says, and
   compares the loads with "The day". It times each "At" line and each trip's jobs, and compares the rows.
   It adds up the guests' "Wait" rows, and compares the summary.
 - **That a day without stop, rigging or briefing times keeps its plan.** On 28 made-up days, "The day" is
   just what it was before there were such fields.
-- **That the drives are timed as well as they can be.** On 300 made-up days, no other times for the
-  same drives keep the guests out for less time in all. So it is on 300 more whose stops and trips'
-  jobs take time.
+- **That pickups go to round times.** Some 100 made-up days are planned with and without `round_pickups`.
+  They get the same drives, and their times differ just as a slow model of the rounding says. On 28
+  days without the field, or with 1, the whole output is just what it was before there was such a field.
+- **That the drives are timed as well as they can be,** before any rounding. On 300 made-up days, no other
+  times for the same drives keep the guests out for less time in all. So it is on 300 more whose stops
+  and trips' jobs take time.
 - **That a plan is found, and keeps waits short.** On tiny days with one guest, the search is compared
   with trying everything. On days of two to four trips where no guest need lose a minute, it has to
   do as well as a known plan, and guests may lose a tenth of a minute each on average. On tighter
