@@ -160,37 +160,37 @@ time. It's common for a transfer that no trip ties down, which already leaves as
 is still printed, with no warning, and its other pickups are rounded.
 
 ## What's proved, and what's tested
-The search isn't proved. **Its plan is checked on every run,** and again after any rounding, before
-anything is printed. That check is proved to pass a plan only if:
+The proofs are about the plan that the program works out, and not about the text that it prints. Apart from
+the roads, they take it on trust that the file was read rightly. They don't rule out a crash.
+
+The search isn't proved. **Its plan is checked on every run,** and again after any rounding. If the check
+fails, the program stops and prints no plan. The check is proved to pass a plan only if:
 - each drive has a driver aboard who may drive the vehicle and tow its trailer,
-- seats and raft spaces are never exceeded,
+- no drive has more people than seats, or more rafts than its vehicle and trailer have spaces for,
 - everyone and everything leaves from where it last arrived, no sooner than it arrived, and is at its
   overnight place in time,
 - each trip runs at its times with its own people and rafts,
-- each drive has time enough for some chain of roads between its ends, and
+- no drive is quicker than the roads allow, and
 - each loading, unloading, rigging, briefing and derigging has its full time, within the hours of
   everyone and everything that it needs, and overlaps nothing else that they do.
 
-It's proved to follow that a moving vehicle's driver was there beside it, that nobody misses a trip,
-that nobody is on two legs at once or on the road during their own rigging, briefing or derigging, and
-that a vehicle stands still for all of one drive's unloading and the next one's loading. These are proved too:
-- **Road times.** The map has just the file's roads, with their times there and back, and the time
-  between two places is that of the quickest chain of them. The proof starts once the JSON is decoded.
-- **Itineraries.** The legs picked for an itinerary are just those that its owner is on, in order and
-  once each. They join up, from the start to the overnight place. The proof stops short of the text.
-- **What gets on and off.** Take off what's picked to get off after each drive, and put on what's picked
-  to get on before the next. Then each drive has exactly its own people, rafts and trailer, and each
-  vehicle starts and ends the day empty and unhitched. Just those get off whose own next leg isn't the
-  vehicle's next drive, and every raft when the trailer does. The proof stops short of the text, so the
-  lines' wording and order, leaving out the driver's name, and when "Already aboard" is printed are only
-  tested.
-- **Rounding changes only times.** The step that rounds the pickups keeps every drive, with its route,
-  vehicle, driver, load and length, and makes none leave later. With 1, it changes nothing. Which drives
-  it moves, and how far, is only tested.
-- **"This day can't work."** The planner only gives that verdict if no plan could keep the rules
-  above. The reasons that it prints, and that it spots such a day at all, are only tested.
+So it's proved that no vehicle leaves without its driver, or before it's unloaded and loaded. Nobody misses
+a trip, is in two places at once, or is on the road during their own rigging, briefing or derigging.
 
-The proofs are about the day as it was read, and about runs that finish. They don't rule out a crash.
+These are proved too:
+- **Road times.** The map has just the file's roads, with their times there and back, and the time
+  between two places is that of the quickest route. The proof starts once the JSON is decoded.
+- **Itineraries.** An itinerary has just the drives and trips that its owner is on, in order and once
+  each. They join up, from the start to the overnight place.
+- **What gets on and off.** Each drive has a list of what gets on, and one of what gets off. Following them
+  gives every drive exactly its own people, rafts and trailer, and each vehicle starts and ends the day
+  empty and unhitched. Whoever goes straight on with the vehicle stays aboard, except that every raft comes
+  off when the trailer does.
+- **Rounding changes only times.** The step that rounds the pickups keeps every drive, with its route,
+  vehicle, driver, load and length, and makes none leave later. With 1, it changes nothing. That pickups
+  end up on round times is only tested.
+- **"This day can't work"** is only the verdict if no plan could keep the rules above. Its reasons, and
+  that such a day is spotted at all, are only tested.
 
 Only tested:
 - **Reading the rest of the file:** seats, spaces, licenses, places, hours, trips, the minutes for
@@ -208,9 +208,10 @@ Only tested:
 - **That the drives are timed as well as they can be,** before any rounding. On 300 made-up days, no other
   times for the same drives keep the guests out for less time in all. So it is on 300 more whose stops
   and trips' jobs take time.
-- **That a plan is found, and keeps waits short.** On tiny days with one guest, the search is compared
-  with trying everything. On days of two to four trips where no guest need lose a minute, it has to
-  do as well as a known plan, and guests may lose a tenth of a minute each on average. On tighter
-  days the best isn't known, so lost time and driving are only held near what the search gets now.
-  With time for stops and jobs, guests may lose three quarters of a minute each where none need be lost.
-  Made-up days with no minute to spare have to get a plan, but one of 36 tiny days has one that's missed.
+- **That a plan is found.** Made-up days that are known to have a plan have to get one, even with no minute
+  to spare. The search misses it on one of 36 tiny days whose stops and jobs take time.
+- **That guests lose little time** to waits and detours. On tiny days with one guest, the search is compared
+  with trying everything. On days of two to four trips where no guest need lose a minute, it has to do as
+  well as a known plan. Guests may lose a tenth of a minute each on average there, or three quarters if
+  stops and jobs take time. No guest on those days takes two trips. On other days the best plan isn't
+  known, so the tests only hold lost time and driving near what the search gets now.
