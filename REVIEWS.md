@@ -76,3 +76,73 @@ README.md or NOTES.md allows each of these, but each could hurt a user.
 - Bad values of `round_pickups`, repeated and misspelled fields, odd names and times, and files that were
   cut short, doubled, linked or not UTF-8. Each was read rightly or refused.
 - `--for` against the whole plan, one core against four, a full disk, and piping the program into itself.
+
+## 2027-01-09, at 9fdc795
+One new bug was found. The code is as it was at the last review, so that bug and those questions still stand.
+
+### Bug: a transfer is held back for hours, though the van and its driver are free
+Ann can leave the airport at 08:00, and is left there until 15:40. Plan this day, which has no trips:
+
+```json
+{"starts": "06:00", "ends": "20:00", "landings": [], "places": ["Base", "Airport"], "trips": [],
+ "roads": [{"from": "Base", "to": "Airport", "minutes": 20}],
+ "vehicles": [{"name": "Van", "seats": 9, "start": "Base"}],
+ "staff": [{"name": "Dube", "drives": ["Van"], "start": "Base"}],
+ "guests": [{"names": ["Ann"], "start": "Airport", "overnight": "Base", "earliest": "08:00", "latest": "16:00"},
+  {"names": ["Bo"], "start": "Airport", "overnight": "Base", "earliest": "17:00"}]}
+```
+
+**The right answer** is 07:40-08:00 Base -> Airport, and 08:00-08:20 Airport -> Base with Ann. NOTES.md has
+it as settled that "a transfer that no trip ties down leaves as early as everyone's hours allow", and
+README.md says that it "already leaves as early as it can". That takes no more drives or driving, and Bo's
+time is the same. The program gives just those times if Bo is left out, or if Ann's `latest` is 08:20.
+
+**The program** prints this, at the default effort and at 300:
+
+```text
+0 trips, 4 drives, 1 h 20 min of driving.
+Waiting: none for any guest.
+...
+15:20-15:40  Base -> Airport: Van, driven by Dube
+15:40-16:00  Airport -> Base: Van, driven by Dube
+             People: Ann
+16:00-16:20  Base -> Airport: Van, driven by Dube
+17:00-17:20  Airport -> Base: Van, driven by Dube
+             People: Bo
+```
+
+Without her `latest`, Ann leaves with Bo at 17:00, nine hours after she could, and the summary still has no
+waiting. It happens beside trips too. In examples/rigging.json, move the trip to 15:00-17:00 and `ends` to
+20:00, and add that airport, with Ann's transfer for a new guest who has no `latest`. The van stands at Base
+until after 13:00, and that guest leaves at 17:59.
+
+NOTES.md also says that "the staff's days are kept short, and then each drive leaves as soon as it can". The
+times above keep that line and break the settled one. And as with the last bug, the right answer changes the
+plan of a file that has none of the newer fields, which rules 11 and 13 forbid. So the owner has to say which
+gives way.
+
+### For the owner to decide
+- **Should a road that's listed twice be a mistake?** Add `{"from": "Bottom", "to": "Base", "minutes": 55}`
+  to examples/rigging.json, as someone might for the climb back who doesn't know of `minutes_back`. The
+  quicker entry is used both ways, with no warning, so the guests' ride home is planned at 30 minutes.
+- **Should a guest with nothing to do get a warning?** Take Bo off the trip in that file, as by a slip. The
+  plan leaves Bo behind, and nothing says so but the "All day" on Bo's own page.
+- **Should "This day can't work" count `stop_minutes` and the drivers' hours?** Give a day one transfer whose
+  hours are too short for getting on and off, or end before any driver's begin. The whole search runs, and
+  then suggests another driver or vehicle, or more effort. That took 16 and 33 seconds on the high-season
+  example, and 95 and 180 on a day of 8 trips. The guest is named rightly.
+
+### What was tried
+The last review mostly checked rules on made-up days, so this one mostly asked whether the plans make sense.
+- 36 days of 15 to 56 airport-style transfers with tight hours, each built from a known plan. All got a plan
+  that passed test/replay.py, with no more driving than the known one.
+- Each example copied up to 8 times into one file (twice for high-season), on one map and on separate maps.
+  All passed the replay. On separate maps each copy was driven as much as it is alone, or 7% more for
+  high-season. A row of 4 to 12 hotels along one road got the best plan.
+- 90 days at the default effort, with up to 25 hotels or with every driver afloat, searched for round trips
+  that could just be left out. One had an empty one of 14 minutes, which README.md allows. Three got no plan.
+  One of those has none, and for the other two it isn't known.
+- One impossible errand in an otherwise good day, double and nested bookings, trips outside the day's hours,
+  and missing seats and licenses. Each was refused, and named someone or something that was stuck.
+- A byte order mark, nulls, numbers like `5.0`, 1,000 places, and names with commas, invisible characters or
+  other scripts, or that look like a heading or a place. Each was read rightly or refused.
