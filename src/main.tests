@@ -1141,3 +1141,36 @@ test "rounding to 0 or 61 minutes is a mistake in the file" with scenarios {
     }
   })
 }
+
+const rigged_run = `
+  {
+    "starts": "06:00", "ends": "18:00", "stop_minutes": {"people": 3, "raft": 5, "trailer": 10},
+    "landings": ["Top", "Bottom"], "places": ["Base"],
+    "roads": [
+      {"from": "Base", "to": "Top", "minutes": 15},
+      {"from": "Base", "to": "Bottom", "minutes": 30}
+    ],
+    "trailers": [{"name": "Flatbed", "raft_spaces": 1, "start": "Base"}],
+    "vehicles": [{"name": "Van", "seats": 5, "tows": ["Flatbed"], "start": "Base"}],
+    "rafts": [{"names": ["Red"], "start": "Base"}],
+    "staff": [
+      {"name": "Dube", "drives": ["Van"], "tows": ["Flatbed"], "start": "Base"},
+      {"name": "Gift", "start": "Base"}
+    ],
+    "guests": [{"names": ["Ann", "Bo"], "start": "Base"}],
+    "trips": [{"name": "Run", "from": "Top", "to": "Bottom", "launches": "09:00", "lands": "11:00",
+      "people": ["Gift", "Ann", "Bo"], "rafts": ["Red"], "rigging": 45, "briefing": 15,
+      "derigging": 20}]
+  }
+  `
+
+test "a road that's listed again with another time is a mistake in the file" with scenarios {
+  climb = (`"minutes": 30}`, `"minutes": 30}, {"from": "Bottom", "to": "Base", "minutes": 55}`)
+  with_file(edited(rigged_run, [climb]), () => {
+    expect run_command("day.json") == CommandResult {
+      exit_code: 2,
+      stderr: "shuttles: the road from Bottom to Base: it's listed twice, with different times. "
+        + "List it once, with minutes_back if the way back differs\n",
+    }
+  })
+}
