@@ -75,6 +75,9 @@ pub fn read(source: [u8]) -> Day {
     are_listed(result.map.roads, result.map.names, file.roads)
   }
 
+  // It makes no difference which of a road's entries a driver goes by.
+  claim if succeeds { have_one_time_each(result.map.roads) }
+
   file = json.decode_strict<DayFile>(source) catch e { fail with_line_number(source, e) }
   (starts, ends) = (read_time("starts", file.starts), read_time("ends", file.ends))
   if ends < starts { fail Mistake { message: "the day ends before it starts" } }
@@ -119,6 +122,7 @@ type Reader {
 fn Reader.read_map(edit self, file: DayFile) -> RoadMap {
   proved require @place_ids.is_empty()
   claim if succeeds { are_listed(result.roads, result.names, file.roads) }
+  claim if succeeds { have_one_time_each(result.roads) }
 
   names: List<Text> = (file.landings + file.places).map(name => "{name}")
   if first_repeat(names) is some(name) {
@@ -153,6 +157,14 @@ spec fn are_listed(roads: [Road], names: [Text], entries: [RoadEntry]) -> Bool {
     back = entry.minutes_back else entry.minutes
     is_road(roads[2 * at], names, entry.from, entry.to, entry.minutes)
       and is_road(roads[2 * at + 1], names, entry.to, entry.from, back)
+  }
+}
+
+spec fn have_one_time_each(roads: [Road]) -> Bool {
+  every road in roads {
+    every other in roads {
+      if road.from == other.from and road.to == other.to { road.minutes == other.minutes }
+    }
   }
 }
 

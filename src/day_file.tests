@@ -185,3 +185,45 @@ test "everyone and everything is read with its own places, hours, sizes and lice
     }
   }
 }
+
+// There are few times, so that entries often agree.
+type FewMinutes = Int where 1 <= it <= 2
+
+data Listing { from: Site, to: Site, minutes: FewMinutes, minutes_back: FewMinutes? }
+
+fn Listing.as_json(self) -> Text {
+  back = if @minutes_back is some(minutes) { ", \"minutes_back\": {minutes}" } else { "" }
+  to = @to.name.upper_ascii()
+  "\{\"from\": \"{@from.name}\", \"to\": \"{to}\", \"minutes\": {@minutes}{back}}"
+}
+
+fn Listing.time_for(self, from: Site, to: Site) -> Int? {
+  if (from, to) == (@from, @to) { return @minutes }
+  if (from, to) == (@to, @from) { @minutes_back else @minutes } else { none }
+}
+
+test "roads are refused just if entries disagree, and else each takes what all its entries say" (
+  drawn: [Listing; 3],
+) {
+  entries = drawn.filter(entry => entry.from != entry.to)
+  source = """
+    \{"landings": ["top", "bottom"], "places": ["base"], "trips": [],
+     "roads": [{entries.map(entry => entry.as_json()).join(", ")}]}
+    """
+  disagree = Site.all.any(from => Site.all.any(to => {
+    Set.of(entries.filter_map(entry => entry.time_for(from, to))).size > 1
+  }))
+
+  day = read(source) catch e {
+    expect disagree and e.message.contains("minutes_back")
+    return
+  }
+
+  // With these times, no way round by the third place is quicker.
+  expect not disagree
+  for entry in entries {
+    (from, to) = (place(day, entry.from.name), place(day, entry.to.name))
+    expect day.map.minutes(from, to) == entry.time_for(entry.from, entry.to)
+    expect day.map.minutes(to, from) == entry.time_for(entry.to, entry.from)
+  }
+}
