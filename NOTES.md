@@ -17,7 +17,7 @@
    arrived. Nobody is in two places at once.
 4. Everyone and everything ends the day at its stated overnight place.
 5. Every trip goes downstream, on time, with its own people and rafts.
-6. No drive is quicker than the roads allow.
+6. No drive is quicker than the roads allow, by whichever of a road's entries I go.
 7. My itinerary shows every leg that I'm on, once and in order, and no other. The summary and the
    list under "The day" agree with the itineraries.
 8. If every driver does just what their own page says, each drive leaves with exactly the people,

@@ -66,6 +66,9 @@ are written as `"07:30"`. A `?` marks what can be left out.
 Each trailer, vehicle, member of staff and group also has a `start` place, and an `overnight`? place,
 which is its start unless you say otherwise. Its own `earliest`? and `latest`? replace the day's hours.
 
+A road is for both directions. Two entries for the same two places, in either order, are a mistake if they
+disagree about either direction.
+
 **Without `starts`, a transfer may leave at midnight,** if no trip sets its time.
 
 ## Time for stops, rigging and briefings
@@ -178,8 +181,9 @@ So it's proved that no vehicle leaves without its driver, or before it's unloade
 a trip, is in two places at once, or is on the road during their own rigging, briefing or derigging.
 
 These are proved too:
-- **Road times.** The map has just the file's roads, with their times there and back, and the time
-  between two places is that of the quickest route. The proof starts once the JSON is decoded.
+- **Road times.** The map has just the file's roads, with their times there and back. It never has two
+  times for one direction of a road, and the time between two places is that of the quickest route. The
+  proof starts once the JSON is decoded. That entries which agree are accepted is only tested.
 - **Itineraries.** An itinerary has just the drives and trips that its owner is on, in order and once
   each. They join up, from the start to the overnight place.
 - **What gets on and off.** Each drive has a list of what gets on, and one of what gets off. Following them

@@ -138,15 +138,25 @@ fn Reader.read_map(edit self, file: DayFile) -> RoadMap {
     @place_ids[unicode.name_key(name)] = PlaceId(at)
   }
 
-  var directions = List<Road>()
+  var directions = List<Road>(), times = Map<(PlaceId, PlaceId), RoadMinutes>()
   for at, road in file.roads {
     invariant are_listed(directions, names, file.roads[..at])
+    invariant every each in directions { times.get((each.from, each.to)) == each.minutes }
 
     owner = "the road from {road.from} to {road.to}"
     (from, to) = (@place(owner, road.from), @place(owner, road.to))
     if from == to { fail mistake(owner, "it has to join two different places") }
-    directions.push(Road { from, to, minutes: road.minutes })
-    directions.push(Road { from: to, to: from, minutes: road.minutes_back else road.minutes })
+    (there, back) = (road.minutes, road.minutes_back else road.minutes)
+    if times.get_or_insert((from, to), there) != there
+        or times.get_or_insert((to, from), back) != back {
+      fail mistake(
+        owner,
+        "it's listed twice, with different times. List it once, with minutes_back if the way back differs",
+      )
+    }
+
+    directions.push(Road { from, to, minutes: there })
+    directions.push(Road { from: to, to: from, minutes: back })
   }
 
   RoadMap(names, directions)
