@@ -1174,3 +1174,13 @@ test "a road that's listed again with another time is a mistake in the file" wit
     }
   })
 }
+
+test "a trip with rigging or derigging and no staff is a mistake in the file" with scenarios {
+  rigging = (`"rigging": 45`, each(`"rigging": 45`, `"rigging": 0`))
+  with_file(edited(rigged_run, [(`["Gift", "Ann"`, `["Ann"`), rigging]), () => {
+    expect run_command("day.json") == CommandResult {
+      exit_code: 2,
+      stderr: "shuttles: Run: its rigging or derigging needs staff among its people\n",
+    }
+  })
+}
