@@ -78,6 +78,11 @@ pub fn read(source: [u8]) -> Day {
   // It makes no difference which of a road's entries a driver goes by.
   claim if succeeds { have_one_time_each(result.map.roads) }
 
+  // Somebody is there to do all the rigging and derigging.
+  claim if succeeds {
+    every trip in result.trips { has_hands(trip, result.movers) }
+  }
+
   file = json.decode_strict<DayFile>(source) catch e { fail with_line_number(source, e) }
   (starts, ends) = (read_time("starts", file.starts), read_time("ends", file.ends))
   if ends < starts { fail Mistake { message: "the day ends before it starts" } }
@@ -97,6 +102,11 @@ pub fn read(source: [u8]) -> Day {
     stop_minutes: file.stop_minutes,
     round_pickups: file.round_pickups,
   }
+}
+
+spec fn has_hands(trip: Trip, movers: [Mover]) -> Bool {
+  (trip.rigging == 0 and trip.derigging == 0)
+    or any id in trip.aboard { movers.get(Int(id))?.role is some(:staff(_)) }
 }
 
 // Some of the library's messages give their line already.

@@ -80,6 +80,19 @@ test "they lie between the two midnights" {
     == "Morning: its derigging would end after 24:00"
 }
 
+test "a trip needs staff just if it has rigging or derigging" {
+  (rigging, briefing, derigging) = (each(0, 1), each(0, 1), each(0, 1))
+  jobs = "\"rigging\": {rigging}, \"briefing\": {briefing}, \"derigging\": {derigging}"
+  (people, has_staff) =
+    each((`["Ann", "Bo"]`, false), (`["Ann", "Gift"]`, true), (`["Dube"]`, true))
+  expect complaint(`["Gift", "Ann", "Bo"]`, "{people}, {jobs}")
+    == if has_staff or (rigging, derigging) == (0, 0) {
+      "accepted"
+    } else {
+      "Morning: its rigging or derigging needs staff among its people"
+    }
+}
+
 test "the minutes for stops are whole, and each can be left out" {
   day = load(one_trip, [
     (`"landings"`, `"stop_minutes": {"people": 1, "trailer": 1440}, "landings"`),
