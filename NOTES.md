@@ -24,7 +24,8 @@
    rafts and trailer that "The day" lists for it, and every vehicle ends the day empty and unhitched.
 9. The summary's waiting is just what the "Wait" rows on the guests' pages add up to, guest by guest.
 10. Every loading, unloading, rigging, briefing and derigging has its full time, with everyone and
-    everything that it needs there, within their own hours, and doing nothing else.
+    everything that it needs there, within their own hours, and doing nothing else. Rigging and
+    derigging need at least one of the staff.
 11. A file with no `stop_minutes`, `rigging`, `briefing`, `derigging` or `round_pickups` gets the same
     drives, loads and times as it did before there were such fields, and about as quickly.
 12. Rounding pickups changes only times. Every drive keeps its route, vehicle, driver and load, and none

@@ -107,6 +107,9 @@ These fields are whole minutes from 0 to 1440, and 0 if they're left out. The da
 | `briefing` | All its people, at the first landing | Until the launch |
 | `derigging` | Its staff and rafts, at the last landing | From when it lands. The guests are free at once |
 
+A trip with `rigging` or `derigging` above 0 is a mistake unless it has staff among its people. Any other
+trip may go without staff, even with a `briefing`.
+
 Each "At" line on a driver's page takes `people` once if it picks up or drops off anyone, `raft` for each
 raft, and `trailer` if it hitches or unhitches. That's the drive's "Loading", which ends as it leaves, or
 its "Unloading", which starts as it arrives. Both hold the vehicle, driver, trailer and rafts throughout.
@@ -164,7 +167,8 @@ is still printed, with no warning, and its other pickups are rounded.
 
 ## What's proved, and what's tested
 The proofs are about the plan that the program works out, and not about the text that it prints. Apart from
-the roads, they take it on trust that the file was read rightly. They don't rule out a crash.
+the roads and the staff for rigging, they take it on trust that the file was read rightly. They don't rule
+out a crash.
 
 The search isn't proved. **Its plan is checked on every run,** and again after any rounding. If the check
 fails, the program stops and prints no plan. The check is proved to pass a plan only if:
@@ -184,6 +188,8 @@ These are proved too:
 - **Road times.** The map has just the file's roads, with their times there and back. It never has two
   times for one direction of a road, and the time between two places is that of the quickest route. The
   proof starts once the JSON is decoded. That entries which agree are accepted is only tested.
+- **Somebody rigs each trip.** A file is only accepted if every trip with rigging or derigging has staff on
+  it. That other trips may go without staff is only tested.
 - **Itineraries.** An itinerary has just the drives and trips that its owner is on, in order and once
   each. They join up, from the start to the overnight place.
 - **What gets on and off.** Each drive has a list of what gets on, and one of what gets off. Following them

@@ -240,6 +240,8 @@ fn Reader.add(edit self, name: Str, take role: Role, ends: Ends) {
 }
 
 fn Reader.read_trip(self, entry: TripEntry) -> Trip {
+  claim if succeeds { has_hands(result, @movers) }
+
   name = entry.name
   (from, to) = (@landing(name, entry.from), @landing(name, entry.to))
   if to <= from {
@@ -257,6 +259,10 @@ fn Reader.read_trip(self, entry: TripEntry) -> Trip {
   if lands + derigging > 24 * 60 { fail mistake(name, "its derigging would end after 24:00") }
 
   aboard = @look_up(name, entry.people, :person) + @look_up(name, entry.rafts, :raft)
+  if rigging + derigging > 0 and not aboard.any(id => @movers[Int(id)].role is :staff(_)) {
+    fail mistake(name, "its rigging or derigging needs staff among its people")
+  }
+
   Trip { name, from, to, launches, lands, aboard, rigging, briefing, derigging }
 }
 

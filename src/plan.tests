@@ -84,16 +84,18 @@ test "they lie within the hours of those that they need, and of nobody else" {
   source = `
     {"starts": "08:10", "ends": "11:05", "landings": ["Top", "Bottom"], "roads": [],
      "rafts": [{"names": ["Red"], "start": "Top", "overnight": "Bottom"}],
+     "staff": [{"name": "Gift", "start": "Top", "overnight": "Bottom",
+       "earliest": "08:10", "latest": "11:05"}],
      "guests": [{"names": ["Ann"], "start": "Top", "overnight": "Bottom",
        "earliest": "08:40", "latest": "11:00"}],
      "trips": [{"name": "Run", "from": "Top", "to": "Bottom", "launches": "09:00", "lands": "11:00",
-       "people": ["Ann"], "rafts": ["Red"], "rigging": 30, "briefing": 20, "derigging": 5}]}
+       "people": ["Gift", "Ann"], "rafts": ["Red"], "rigging": 30, "briefing": 20, "derigging": 5}]}
     `
   legs = [on_the_river(load(source), 0)]
   expect Plan.checked(load(source), legs) succeeds
   expect Plan.checked(load(source, [("08:10", "08:11")]), legs) fails :rushed(0)
   expect Plan.checked(load(source, [("11:05", "11:04")]), legs) fails :rushed(0)
-  expect Plan.checked(load(source, [("08:40", "08:41")]), legs) fails :rushed(1)
+  expect Plan.checked(load(source, [("08:40", "08:41")]), legs) fails :rushed(2)
 }
 
 // Checks the good plan's drives with just the time that their stops need, on a day with some edits.
