@@ -1184,3 +1184,83 @@ test "a trip with rigging or derigging and no staff is a mistake in the file" wi
     }
   })
 }
+
+test "the summary names the guests on no trip or drive, and a page doesn't" with scenarios {
+  source = `
+    {
+      "starts": "06:00", "ends": "18:00", "landings": ["Top", "Bottom"], "places": ["Base"],
+      "roads": [
+        {"from": "Base", "to": "Top", "minutes": 15, "minutes_back": 20},
+        {"from": "Top", "to": "Base", "minutes": 20, "minutes_back": 15}
+      ],
+      "vehicles": [{"name": "Van", "seats": 5, "start": "Base", "overnight": "Top"}],
+      "staff": [
+        {"name": "Dube", "drives": ["Van"], "start": "Base", "overnight": "Top"},
+        {"name": "Gift", "start": "Base"}
+      ],
+      "guests": [
+        {"names": ["Di"], "start": "Base", "earliest": "07:00"},
+        {"names": ["Ann"], "start": "Base", "overnight": "Bottom", "earliest": "07:00"},
+        {"names": ["Bo"], "start": "Base"}
+      ],
+      "rafts": [{"names": ["Red"], "start": "Top", "overnight": "Bottom"}],
+      "trips": [{"name": "Run", "from": "Top", "to": "Bottom", "launches": "09:00", "lands": "11:00",
+        "people": ["Ann"], "rafts": ["Red"], "briefing": 10}]
+    }
+    `
+  with_file(source, () => {
+    expect run_command("day.json --for Di") == printed("Di\n  All day  Base\n")
+    expect run_command("day.json") == printed("""
+      1 trip, 1 drive, 15 min of driving.
+      Waiting: none for any guest.
+      Detours: none for any guest.
+      On no trip or drive: Di, Bo.
+
+      == The day ==
+
+      08:35-08:50  Base -> Top: Van, driven by Dube
+                   People: Ann
+      09:00-11:00  Top -> Bottom: on the river, Run
+                   People: Ann
+                   Rafts: Red
+
+      == Staff ==
+
+      Dube
+        08:35-08:50  Base -> Top  Drive Van
+                                  At Base: pick up Ann
+                                  At Top: drop off Ann
+        Overnight    Top
+
+      Gift
+        All day  Base
+
+      == Guests ==
+
+      Di
+        All day  Base
+
+      Ann
+        08:35-08:50  Base -> Top    Ride in Van, driven by Dube
+        08:50-09:00  Top            Briefing: Run
+        09:00-11:00  Top -> Bottom  On the river: Run
+        Overnight    Bottom
+
+      Bo
+        All day  Base
+
+      == Vehicles ==
+
+      Van
+        08:35-08:50  Base -> Top  Driven by Dube
+        Overnight    Top
+
+      == Rafts ==
+
+      Red
+        09:00-11:00  Top -> Bottom  On the river: Run
+        Overnight    Bottom
+
+      """)
+  })
+}
