@@ -43,10 +43,11 @@ def expect_damage_refused(day, rows):
 
 examples = pathlib.Path(__file__).parent.parent / "examples"
 
-# Zulu has nothing to do, Ann has hours between two trips, and Dee lands before the only taxi that can
-# reach her starts work. It changes drivers on her way. So any plan has every kind of row.
+# Zulu and Yara have nothing to do, Ann has hours between two trips, and Dee lands before the only taxi that
+# can reach her starts work. It changes drivers on her way. So any plan has every kind of row.
 day = json.loads((examples / "shuttle.json").read_text())
 day["staff"].append({"name": "Zulu", "start": "Base"})
+day["guests"].append({"names": ["Yara"], "start": "Base"})
 day["trips"].append({
     "name": "Late run", "from": "Boiling Pot", "to": "Rapid 10", "launches": "15:00", "lands": "16:00",
     "people": ["Ann"], "rafts": ["Red"],
@@ -66,7 +67,7 @@ day["trips"].append({
     "people": ["Dee"], "rafts": ["Blue"],
 })
 
-expect_damage_refused(day, ["People: ", "Rafts: ", "Already aboard: ", "pick up ", "unload ", "Leave ", "Wait ", "Break ", "Stays here", "All day", "Behind ", "at most"])
+expect_damage_refused(day, ["People: ", "Rafts: ", "Already aboard: ", "pick up ", "unload ", "Leave ", "Wait ", "Break ", "Stays here", "All day", "Behind ", "at most", "On no trip"])
 
 timed_day = json.loads((examples / "rigging.json").read_text())
 expect_damage_refused(timed_day, [*replay.JOBS_BEFORE, *replay.JOBS_AFTER, "Wait "])

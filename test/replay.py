@@ -105,7 +105,7 @@ def check(day, output):
 
     delays = {name: delay_of(pages[name], trails[name], times) for name in known if known[name][0] == "guests"}
     driving = sum(leg.arrives - leg.departs for leg, _ in drives)
-    assert summary == summary_of(day, drives, driving, delays), f"the summary is wrong: {summary}"
+    assert summary == summary_of(day, drives, driving, delays, trails), f"the summary is wrong: {summary}"
     return Outcome(delays, driving)
 
 
@@ -394,14 +394,15 @@ def delay_of(rows, steps, times):
     return Delay(total("Wait"), total("Break"), detours)
 
 
-def summary_of(day, drives, driving, delays):
+def summary_of(day, drives, driving, delays, trails):
     def tally(label, lengths):
         if not any(lengths):
             return f"{label}: none for any guest."
         return f"{label}: {sum(map(bool, lengths))} of {counted(len(lengths), 'guest')}, at most {duration(max(lengths))} each."
 
+    left_out = [name for group in day.get("guests", []) for name in group["names"] if not trails[name]]
     return [
         f"{counted(len(day['trips']), 'trip')}, {counted(len(drives), 'drive')}, {duration(driving)} of driving.",
         tally("Waiting", [delay.waiting for delay in delays.values()]),
         tally("Detours", [delay.detours for delay in delays.values()]),
-    ]
+    ] + ([f"On no trip or drive: {', '.join(left_out)}."] if left_out else [])
