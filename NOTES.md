@@ -23,6 +23,7 @@
 8. If every driver does just what their own page says, each drive leaves with exactly the people,
    rafts and trailer that "The day" lists for it, and every vehicle ends the day empty and unhitched.
 9. The summary's waiting is just what the "Wait" rows on the guests' pages add up to, guest by guest.
+   No guest is left off every leg without the summary saying so.
 10. Every loading, unloading, rigging, briefing and derigging has its full time, with everyone and
     everything that it needs there, within their own hours, and doing nothing else. Rigging and
     derigging need at least one of the staff.

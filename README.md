@@ -33,6 +33,9 @@ is unloaded, and those that go on are loaded again.
 
 A guest's stop between their own trips is a "Break", which the summary doesn't count as waiting.
 
+If any guests have no trip and no drive, as when one was left off their trip by a slip, the summary ends
+with their names, in the file's order: `On no trip or drive: Di, Bo.` The day is planned all the same.
+
 The plan comes from a search that puts guests' time first and driving second. It may not be the best
 one, and a hard day may have a plan that it misses. `--effort N` (10 by default) sets how long it
 searches. On four cores, the default takes about 10 seconds for 5 trips and 5 minutes for 20. The
@@ -209,7 +212,7 @@ Only tested:
   rules again from the file. It reads every line: the summary, the list under "The day", and each
   itinerary with its waits, breaks and notes. It has each driver do just what their own page says, and
   compares the loads with "The day". It times each "At" line and each trip's jobs, and compares the rows.
-  It adds up the guests' "Wait" rows, and compares the summary.
+  It adds up the guests' "Wait" rows, finds the guests whose pages have no leg, and compares the summary.
 - **That a day without stop, rigging or briefing times keeps its plan.** On 28 made-up days, "The day" is
   just what it was before there were such fields.
 - **That pickups go to round times.** Some 100 made-up days are planned with and without `round_pickups`.

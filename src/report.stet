@@ -32,14 +32,17 @@ table heading_of(role: Role) -> Str {
 fn summary(plan: Plan) -> Text {
   drives = plan.legs.filter(leg => leg.way is :road(_))
   driving = duration(drives.sum(leg => leg.arrives - leg.departs))
-  var delays = List<Delay>()
+  var delays = List<Delay>(), left_out = List<Text>()
   for id: MoverId, mover in plan.day.movers {
-    if mover.role is :guest { delays.push(delay_of(plan, id)) }
+    if mover.role is not :guest { continue }
+    delays.push(delay_of(plan, id))
+    if trail(plan.legs, id).is_empty() { left_out.push(mover.name) }
   }
 
   "{plan.day.trips.size.with_noun("trip")}, {drives.size.with_noun("drive")}, {driving} of driving.\n"
     + tally("Waiting", delays.map(delay => delay.waiting))
     + tally("Detours", delays.map(delay => delay.detours))
+    + if left_out.is_empty() { "" } else { "On no trip or drive: {left_out.join(", ")}.\n" }
 }
 
 fn tally(label: Str, minutes: [Int]) -> Text {
