@@ -67,6 +67,29 @@ def with_allowances(day, seed):
     return day
 
 
+def with_transfers(day, seed, count):
+    """Adds guests who are on no trip, and can leave for another place from a time of their own."""
+    rng = random.Random(seed)
+    for n in range(count):
+        start, overnight = rng.sample(day["places"], 2)
+        day["guests"].append({"names": [f"Transfer {n}"], "start": start, "overnight": overnight, "earliest": clock(rng.randrange(6 * 60, 18 * 60))})
+    return day
+
+
+def airport_day(seed):
+    """One van fetches a few guests from the airport. Most of them have an `earliest` of their own."""
+    rng = random.Random(seed)
+    spread = rng.choice([20, 90, 480])
+    hours = [{"earliest": clock(350 + rng.randrange(spread))} if rng.random() < 0.85 else {} for _ in range(rng.randint(2, 6))]
+    return {
+        "starts": "06:00", "landings": [], "places": ["Base", "Airport"], "trips": [], "stop_minutes": {"people": rng.choice([0, 3])},
+        "roads": [{"from": "Base", "to": "Airport", "minutes": rng.randint(5, 40)}],
+        "vehicles": [{"name": "Van", "seats": rng.choice([2, 3, 9]), "start": "Base"}],
+        "staff": [{"name": "Dube", "drives": ["Van"], "start": "Base"}],
+        "guests": [{"names": [f"Guest {n}"], "start": "Airport", "overnight": "Base"} | own for n, own in enumerate(hours)],
+    }
+
+
 def planted_day(seed, size):
     return played_day(seed, size)[0]
 
@@ -182,13 +205,17 @@ def afloat_day(seed, trips):
     return day
 
 
-def punctual_day(seed, trips):
+def punctual_day(seed, trips, transfers=0):
     """Returns a day on which no guest need lose a minute, and the minutes of driving in one such plan.
 
     That plan drives each party straight to its launch and straight home. A crew of one driver, truck
     and trailer is added only when the others are busy, so the trips share them."""
-    day = ordinary_day(seed, trips)
+    day = with_transfers(ordinary_day(seed, trips), seed, transfers)
     times, jobs = road_times(day), []
+    for party in day["guests"]:
+        if "earliest" in party:
+            ready, route = minutes(party["earliest"]), (party["start"], party["overnight"])
+            jobs.append(Leg(ready, ready + times[route], *route))
     for trip in day["trips"]:
         launches, lands = minutes(trip["launches"]), minutes(trip["lands"])
         hotels = sorted({party["start"] for party in day["guests"] if party["names"][0] in trip["people"]})

@@ -131,6 +131,7 @@ def follow(name, kind, entry, rows, day):
     place = entry["start"]
     time = minutes(entry.get("earliest", day.get("starts", "00:00")))
     launches = [minutes(trip["launches"]) for trip in day["trips"] if name in trip["people"]]
+    waits_from_start = kind == "guests" and not launches and "earliest" in entry
     rows, steps = [re.split("  +", row.strip()) for row in rows], []
 
     def take_jobs(labels):
@@ -151,7 +152,7 @@ def follow(name, kind, entry, rows, day):
         assert leg.start == place and time <= needed <= leg.departs < leg.arrives, f"{name} can't make {leg}"
 
         expected = None
-        if steps and time < needed:
+        if (steps or waits_from_start) and time < needed:
             is_break = kind == "guests" and launches and min(launches) < time < max(launches)
             action = f"{'Break' if is_break else 'Wait'} {duration(needed - time)}" if kind in ["staff", "guests"] else "Stays here"
             expected = [f"{clock(time)}-{clock(needed)}", place, action]

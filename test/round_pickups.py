@@ -100,6 +100,7 @@ for kind, count, make in [
     ("afloat", 6, lambda seed: days.afloat_day(seed, 2)),
     ("timed ordinary", 6, lambda seed: days.with_allowances(days.ordinary_day(seed, 2), seed)),
     # Many pickups on these have little room, or none.
+    ("airport", 24, days.airport_day),
     ("timed planted", 24, lambda seed: days.timed_planted_day(seed, 3) | {"starts": "02:41"}),
     ("odd", 60, days.odd_day),
 ]:

@@ -1,0 +1,42 @@
+#!/usr/bin/env python3
+"""Compares what transfers lose, from their own `earliest` on, with the best plan or a known one."""
+import sys
+from itertools import combinations
+
+sys.dont_write_bytecode = True
+import days
+from program import plan
+from replay import minutes
+
+
+def price(lost, driving):
+    """By NOTES.md, in tenths of a minute of driving. The van and its driver each add a tenth."""
+    return 40 * lost + 12 * driving
+
+
+def least_price(day, guests, van_free):
+    """Tries every way to fetch these guests from the airport, one vanload after another."""
+    road, stop, seats = day["roads"][0]["minutes"], day["stop_minutes"]["people"], day["vehicles"][0]["seats"]
+    prices = []
+    for size in range(1, seats):
+        for load in combinations(guests, size):
+            ready = [minutes(guest["earliest"]) for guest in load if "earliest" in guest]
+            pickup = max(ready + [van_free + road])
+            rest = least_price(day, [guest for guest in guests if guest not in load], pickup + 2 * stop + road)
+            prices.append(price(sum(pickup - time for time in ready), 2 * road) + rest)
+    return min(prices, default=0)
+
+
+for seed in range(60):
+    day = days.airport_day(seed)
+    outcome = plan(f"airport day {seed}", day, effort=10)
+    best = least_price(day, day["guests"], minutes(day["starts"]))
+    assert price(outcome.lost(), outcome.driving) == best, f"airport day {seed}: {outcome} costs more than {best}"
+
+# No guest need lose a minute on these, and one may lose a minute only to save four minutes of driving.
+for trips in [2, 3]:
+    for seed in range(4):
+        label = f"punctual day {seed} of {trips} trips with transfers"
+        day, known_driving = days.punctual_day(seed, trips, transfers=5)
+        outcome = plan(label, day, effort=1)
+        assert 4 * outcome.lost() + outcome.driving <= known_driving, f"{label}: {outcome.lost()} min lost, {outcome.driving} driven"
