@@ -39,7 +39,8 @@ The owner has settled these:
 - A trip's times are fixed. A day that can't keep them gets no plan at all, not a late one.
 - A detour counts against a plan as waiting does.
 - How many people a raft holds is the booking's affair, and isn't checked.
-- `starts` is optional. A transfer that no trip ties down leaves as early as everyone's hours allow.
+- `starts` is optional. A transfer waits from their own `earliest`, even if it's before `starts`. One with
+  none may leave at any time within their hours. A guest who is on a trip never waits before their first leg.
 - For now, a plan isn't saved.
 - Loading costs a plan only what it costs the guests. So with time to spare, a driver may unhitch a
   trailer and hitch it again later, where towing it along would be less work.

@@ -72,7 +72,12 @@ which is its start unless you say otherwise. Its own `earliest`? and `latest`? r
 A road is for both directions. Two entries for the same two places, in either order, are a mistake if they
 disagree about either direction.
 
-**Without `starts`, a transfer may leave at midnight,** if no trip sets its time.
+A guest who is on no trip and has a drive is a *transfer*. With an `earliest` of their own, they're waiting
+from that time. It's ordinary waiting: a "Wait" row at the top of their page, counted in the summary and
+against the plan. So they may still wait a little to share a ride.
+
+**A transfer with no `earliest` of their own may leave at any time within their hours,** and that isn't
+counted as waiting. It may be late in the day, or without `starts`, at midnight.
 
 ## Time for stops, rigging and briefings
 These fields are whole minutes from 0 to 1440, and 0 if they're left out. The day in
@@ -145,8 +150,8 @@ plan, and gains more from a higher `--effort`.
 `"round_pickups": 5` has guests ready at 08:20, and not at 08:24. It takes whole minutes from 1 to 60, and
 1 is the same as leaving it out. A time is round if it's a multiple of those minutes, counted from 00:00.
 
-A guest whose first leg is a drive has a *pickup*, which is when their page begins: the start of "Getting
-on", or else the departure. The day is planned and timed as usual. Then each pickup goes back to the last
+A guest whose first leg is a drive has a *pickup*, which is the start of "Getting on", or else the
+departure. The day is planned and timed as usual. Then each pickup goes back to the last
 round time, along with its drive. The drives that lead up to it leave earlier by no more than is needed,
 and a pickup on one of those goes back to a round time in its turn. Every other drive keeps its time, so
 staff's times and rides home aren't rounded.
@@ -165,7 +170,7 @@ Ann
 
 **A pickup isn't rounded if there's no room for it to go back.** That's when someone or something would
 start before their hours or be called away from a trip, or an earlier pickup would be pushed off a round
-time. It's common for a transfer that no trip ties down, which already leaves as early as it can. The plan
+time. It's common for a transfer, who is often picked up as soon as their hours allow. The plan
 is still printed, with no warning, and its other pickups are rounded.
 
 ## What's proved, and what's tested

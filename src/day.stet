@@ -26,8 +26,9 @@ pub data Mover {
   role: Role,
   start: PlaceId,
   overnight: PlaceId,
-  earliest: Minute,  // It can't leave its start before this,
-  latest: Minute,    // and has to be at its overnight place by this.
+  earliest: Minute,                // It can't leave its start before this,
+  latest: Minute,                  // and has to be at its overnight place by this.
+  has_own_earliest: Bool = false,  // Otherwise `earliest` is when the day starts.
 }
 
 pub type Role =
@@ -69,5 +70,13 @@ pub fn Trip.free_at(self, role: Role) -> Minute {
 }
 
 pub fn Mover.is_person(self) -> Bool { @role is :guest | :staff(_) }
+
+// A guest who is on no trip waits for their first drive from their own earliest time, if they have
+// one. Everyone else's day begins when they're first needed.
+pub fn Day.waits_from(self, id: MoverId) -> Minute? {
+  mover = @movers[id]
+  if mover.role is not :guest or not mover.has_own_earliest { return none }
+  if @trips.any(trip => trip.aboard.has(id)) { none } else { mover.earliest }
+}
 
 pub fn Day.place_name(self, place: PlaceId) -> Str { @map.names[place] }

@@ -236,7 +236,8 @@ fn Reader.add(edit self, name: Str, take role: Role, ends: Ends) {
   if latest < earliest { fail mistake(name, "the latest time is before the earliest") }
 
   @mover_ids[key] = MoverId(@movers.size)
-  @movers.push(Mover { name, role, start, overnight, earliest, latest })
+  has_own_earliest = ends.earliest is not none
+  @movers.push(Mover { name, role, start, overnight, earliest, latest, has_own_earliest })
 }
 
 fn Reader.read_trip(self, entry: TripEntry) -> Trip {

@@ -195,6 +195,7 @@ test "everyone and everything is read with its own places, hours, sizes and lice
       overnight: place(day, (stated[at].overnight else stated[at].start).name),
       earliest: stated[at].earliest else 360,
       latest: stated[at].latest else 1200,
+      has_own_earliest: stated[at].earliest is not none,
     }
   }
 }

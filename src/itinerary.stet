@@ -12,8 +12,8 @@ pub fn write(plan: Plan, id: MoverId) -> Text {
   times = times_shown(plan, id)
   var rows = List<List<Text>>()
   for at, leg in legs {
-    if at > 0 and times[at - 1].until < times[at].from {
-      (since, until) = (times[at - 1].until, times[at].from)
+    (since, until) = (idle_since(day, id, times, at), times[at].from)
+    if since < until {
       action = match mover.role {
         :guest if is_between_trips(legs, at) => "Break {duration(until - since)}"
         :guest | :staff(_) => "Wait {duration(until - since)}"
@@ -53,6 +53,12 @@ pub fn times_shown(plan: Plan, id: MoverId) -> List<Busy> {
   }
 
   times
+}
+
+// Returns when the pause before a mover's leg begins. It lasts until `times[at].from`, and may be
+// empty.
+pub fn idle_since(day: Day, id: MoverId, times: [Busy], at: Int) -> Int {
+  if at > 0 { times[at - 1].until } else { day.waits_from(id) else times[0].from }
 }
 
 // Says whether the stop just before `legs[at]` comes after one mover's first trip and before their

@@ -94,8 +94,8 @@ fn greatest_advances(plan: Plan) -> List<Int> {
   found
 }
 
-// If a leg is a drive and some guest's first, returns when their page begins. That's the same for
-// all such guests.
+// If a leg is a drive and some guest's first, returns when they're needed for it. That's the same
+// for all such guests.
 fn pickup(plan: Plan, at: Int) -> Int? {
   if plan.legs[at].way is :river(_) { return none }
   guest = try plan.legs[at].aboard.first_where(id => {

@@ -35,10 +35,16 @@ pub fn Problem.outfit_of(self, rig: Rig) -> read Outfit {
 }
 
 // A guest would like to be driven straight to their first trip, and straight home from their last.
+// One who is waiting for a transfer would like to be driven there at once.
 fn hours_of(day: Day, id: MoverId) -> Window {
   mover = day.movers[id]
   var hours = Window.between(mover.earliest, mover.latest)
   if mover.role is not :guest { return hours }
+
+  if day.waits_from(id) is some(ready)
+      and day.map.minutes(mover.start, mover.overnight) is some(minutes) {
+    hours.wanted_by = ready + ride(day, minutes)
+  }
 
   trips = day.trips.filter(trip => trip.aboard.has(id))
   if trips.min_by(trip => trip.launches) is some(first)

@@ -1,6 +1,6 @@
 // The whole plan, as the office reads it: a summary, the day's legs, and then every itinerary.
 import ./day { Day, MoverId, Role }
-import ./itinerary { duration, is_between_trips, period, rig_name, route }
+import ./itinerary { duration, idle_since, is_between_trips, period, rig_name, route }
 import ./plan { Leg, Plan, trail }
 
 pub fn write(plan: Plan) -> Text {
@@ -54,15 +54,17 @@ fn tally(label: Str, minutes: [Int]) -> Text {
   }
 }
 
-// The minutes that a guest spends idle between legs, apart from breaks, and on the road beyond
+// The minutes that a guest spends idle before a leg, apart from breaks, and on the road beyond
 // the quickest routes.
 pub data Delay { waiting: Int = 0, detours: Int = 0 }
 
 pub fn delay_of(plan: Plan, id: MoverId) -> Delay {
   (legs, times) = (trail(plan.legs, id), itinerary.times_shown(plan, id))
   var delay = Delay {}
-  for at in 1..legs.size {
-    if not is_between_trips(legs, at) { delay.waiting += times[at].from - times[at - 1].until }
+  for at, time in times {
+    if not is_between_trips(legs, at) {
+      delay.waiting += time.from - idle_since(plan.day, id, times, at)
+    }
   }
 
   for drives in legs.split_where(leg => leg.way is :river(_)) {

@@ -26,7 +26,8 @@ table change_cost(role: Role) -> Int {
 pub fn departures(problem: Problem, draft: Draft, survey: Survey) -> List<Int> {
   require survey.is_on_time()
 
-  // Everyone would like their first move to be late, and their last to be early.
+  // Everyone would like their first move to be late, and their last to be early. But a guest who is
+  // already waiting gains nothing by a late start.
   var pulls = List.filled(draft.moves.size, 0)
   for id: MoverId, mover in problem.day.movers {
     if not mover.is_person() { continue }
@@ -34,15 +35,16 @@ pub fn departures(problem: Problem, draft: Draft, survey: Survey) -> List<Int> {
 
     // One guest outweighs all of the staff.
     weight = if mover.role is :guest { problem.day.movers.size } else { 1 }
-    pulls[first] += weight
+    if problem.day.waits_from(id) is none { pulls[first] += weight }
     pulls[last] -= weight
   }
 
   tug.settle(survey.departures, survey.links, pulls)
 }
 
-// A guest's cost runs from when they're first needed to when they're last free. Their trips are the
-// same in every plan, so only the time between those makes one plan cost them more than another.
+// A guest's cost runs from when they begin to wait, or are first needed, to when they're last free.
+// Their trips are the same in every plan, so only the time between those makes one plan cost them
+// more than another.
 pub fn cost(problem: Problem, draft: Draft, survey: Survey) -> Int {
   times = departures(problem, draft, survey)
   var total = 0
@@ -51,7 +53,8 @@ pub fn cost(problem: Problem, draft: Draft, survey: Survey) -> Int {
     if mover.role is :guest and survey.first_and_last_moves(id) is some((first, last)) {
       stays = survey.stays[id]
       free_at = times[last] + draft.moves[last].minutes + stays[stays.size - 1].held
-      total += guest_minute * (free_at - (times[first] - stays[0].needed))
+      out_from: Int = problem.day.waits_from(id) else (times[first] - stays[0].needed)
+      total += guest_minute * (free_at - out_from)
     }
   }
 

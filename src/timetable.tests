@@ -126,6 +126,9 @@ fn Sketch.add_party(edit self, edit rng: Rng) {
   var people = List<MoverId>()
   for _ in 0..rng.between(1, 5) { people.push(@add_mover(role, start, overnight)) }
   for at in taken { @legs[at].aboard.extend(people) }
+
+  // About a third of the parties have an earliest time of their own.
+  for id in people { @day.movers[id].has_own_earliest = Int(people[0]) % 3 == 0 }
   margin = 2 * @job_minutes + @day.stop_minutes.people
   if start == source {
     @add_trip(source, first.from, first.departs - margin - rng.between(60, 150), people)
@@ -157,7 +160,9 @@ fn burden(plan: Plan) -> (Int, Int, Int) {
   var guests = 0, staff = 0
   for id: MoverId, mover in plan.day.movers {
     times = itinerary.times_shown(plan, id)
-    minutes = times[times.size - 1].until - times[0].from
+    is_transfer = mover.role is :guest and mover.start != source and mover.overnight != mouth
+    since: Int = if is_transfer and mover.has_own_earliest { mover.earliest } else { times[0].from }
+    minutes = times[times.size - 1].until - since
     if mover.role is :guest { guests += minutes }
     if mover.role is :staff(_) { staff += minutes }
   }

@@ -70,4 +70,7 @@ day["trips"].append({
 expect_damage_refused(day, ["People: ", "Rafts: ", "Already aboard: ", "pick up ", "unload ", "Leave ", "Wait ", "Break ", "Stays here", "All day", "Behind ", "at most", "On no trip"])
 
 timed_day = json.loads((examples / "rigging.json").read_text())
-expect_damage_refused(timed_day, [*replay.JOBS_BEFORE, *replay.JOBS_AFTER, "Wait "])
+
+# Cy is ready before the van can leave.
+timed_day["guests"].append({"names": ["Cy"], "start": "Base", "overnight": "Top", "earliest": "05:30"})
+expect_damage_refused(timed_day, [*replay.JOBS_BEFORE, *replay.JOBS_AFTER, "Wait ", "Cy\n  05:30-"])

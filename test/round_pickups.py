@@ -99,6 +99,7 @@ for kind, count, make in [
     ("ordinary", 6, lambda seed: days.ordinary_day(seed, 3)),
     ("afloat", 6, lambda seed: days.afloat_day(seed, 2)),
     ("timed ordinary", 6, lambda seed: days.with_allowances(days.ordinary_day(seed, 2), seed)),
+    ("transfers beside trips", 6, lambda seed: days.with_transfers(days.ordinary_day(seed, 2), seed, 6)),
     # Many pickups on these have little room, or none.
     ("airport", 24, days.airport_day),
     ("timed planted", 24, lambda seed: days.timed_planted_day(seed, 3) | {"starts": "02:41"}),
