@@ -220,12 +220,14 @@ Only tested:
   It adds up the guests' "Wait" rows, finds the guests whose pages have no leg, and compares the summary.
 - **That a day without stop, rigging or briefing times keeps its plan.** On 28 made-up days, "The day" is
   just what it was before there were such fields.
-- **That pickups go to round times.** Some 100 made-up days are planned with and without `round_pickups`.
+- **That pickups go to round times.** Some 130 made-up days are planned with and without `round_pickups`.
   They get the same drives, and their times differ just as a slow model of the rounding says. On 28
   days without the field, or with 1, the whole output is just what it was before there was such a field.
 - **That the drives are timed as well as they can be,** before any rounding. On 300 made-up days, no other
   times for the same drives keep the guests out for less time in all. So it is on 300 more whose stops
   and trips' jobs take time.
+- **That transfers aren't held back.** On 200 small days of one van and an airport, the plan costs just what
+  the best one does, found by trying everything. Beside trips, it has to do as well as a known plan.
 - **That a plan is found.** Made-up days that are known to have a plan have to get one, even with no minute
   to spare. The search misses it on one of 36 tiny days whose stops and jobs take time.
 - **That guests lose little time** to waits and detours. On tiny days with one guest, the search is compared

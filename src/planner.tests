@@ -85,6 +85,22 @@ test "four guests don't wait to spare three, though they're bound for two hotels
     == ["08:00-10:10", "08:00-10:15", "09:20-12:00"]
 }
 
+test "a trip's guests aren't held at the landing for one transfer" {
+  day = load(`
+    {"landings": ["Top", "Bottom"], "places": ["Base"],
+     "roads": [{"from": "Base", "to": "Bottom", "minutes": 30}],
+     "vehicles": [{"name": "Van", "seats": 9, "start": "Base"}],
+     "staff": [{"name": "Dube", "drives": ["Van"], "start": "Base"}],
+     "rafts": [{"names": ["Red"], "start": "Top", "overnight": "Bottom"}],
+     "guests": [{"names": ["Ann", "Bo", "Cy", "Di", "Ed"], "start": "Top", "overnight": "Base"},
+       {"names": ["Zoe"], "start": "Bottom", "overnight": "Base", "earliest": "11:20"}],
+     "trips": [{"name": "Run", "from": "Top", "to": "Bottom", "launches": "09:00", "lands": "11:00",
+       "people": ["Ann", "Bo", "Cy", "Di", "Ed"], "rafts": ["Red"]}]}
+    `)
+  plan = plan_day(day, 1000)
+  expect ["Ann", "Zoe"].map(name => time_out(plan, name)) == ["09:00-11:30", "12:00-12:30"]
+}
+
 // Runs twenty searches, and counts those that close every gap.
 fn finished_searches(day: Day, rounds: Int) -> Int {
   problem = Problem(day)

@@ -213,9 +213,10 @@ fn Chooser.consider_joining(edit self, edit rng: Rng) {
     if not @brings_closer(move) { continue }
     slot = Slot { position, from: move.from, to: move.to, minutes: move.minutes }
     window = @survey.departures[position]
-    offer =
+    var offer =
       Offer { window, old_strain: window.strain() }.and_also(@offer(@gap.mover, slot, edit rng))
     if not offer.window.is_open() { continue }
+    offer.cost += @cost_of_sharing(offer, move.aboard)
 
     @weigh(slot, false, rig, @room(@problem.outfit_of(rig), move.aboard), offer)
     if rig.trailer is not none or @role() is not :raft | :trailer(_) { continue }
@@ -229,6 +230,21 @@ fn Chooser.consider_joining(edit self, edit rng: Rng) {
       @weigh(slot, false, Rig { ..rig, driver, trailer }, @room(outfit, move.aboard), towing)
     }
   }
+}
+
+// Strain is priced as if it fell on one guest, but sharing a ride may hold up a whole vanload. This
+// prices it for the others too. It's only for rides with a waiting transfer, since days without one
+// have to keep the plans that they've always had.
+fn Chooser.cost_of_sharing(self, offer: Offer, aboard: [MoverId]) -> Int {
+  (day, each_costs) = (@problem.day, @strain_cost(offer))
+  if each_costs == 0 { return 0 }
+  if day.waits_from(@gap.mover) is none and aboard.all(id => day.waits_from(id) is none) {
+    return 0
+  }
+
+  guests = aboard.count(id => day.movers[id].role is :guest)
+    + if @role() is :guest { @party_size } else { 0 }
+  each_costs * (guests - 1)
 }
 
 fn Chooser.brings_closer(self, move: Move) -> Bool {
@@ -309,8 +325,11 @@ fn Chooser.weigh(edit self, slot: Slot, is_new: Bool, rig: Rig, room: Int, offer
 // This is never less than the offer's own cost.
 fn Chooser.cost_of(self, offer: Offer, riders: Int) -> Int {
   left_behind = 2 * @gap_cost(@role(), @gap.from, @gap.to) * (@party_size - riders) / @party_size
-  strain = @taste.strain * max(offer.window.strain() - offer.old_strain, 0)
-  offer.cost + left_behind + strain
+  offer.cost + left_behind + @strain_cost(offer)
+}
+
+fn Chooser.strain_cost(self, offer: Offer) -> Int {
+  @taste.strain * max(offer.window.strain() - offer.old_strain, 0)
 }
 
 fn Chooser.beats_best(self, cost: Int) -> Bool {

@@ -90,6 +90,16 @@ def airport_day(seed):
     }
 
 
+def airport_groups_day(seed):
+    """The same for a few groups of unlike sizes, who come at about the same time. The van has room for all."""
+    rng, day = random.Random(seed), airport_day(seed)
+    day["vehicles"][0]["seats"] = 40
+    return day | {"guests": [
+        {"names": [f"Guest {n}.{seat}" for seat in range(rng.choice([1, 1, 2, 4, 8]))], "start": "Airport", "overnight": "Base", "earliest": clock(480 + rng.randrange(90))}
+        for n in range(rng.randint(2, 4))
+    ]}
+
+
 def planted_day(seed, size):
     return played_day(seed, size)[0]
 

@@ -14,24 +14,24 @@ def price(lost, driving):
     return 40 * lost + 12 * driving
 
 
-def least_price(day, guests, van_free):
-    """Tries every way to fetch these guests from the airport, one vanload after another."""
+def least_price(day, groups, van_free):
+    """Tries every way to fetch these groups from the airport, one vanload after another."""
     road, stop, seats = day["roads"][0]["minutes"], day["stop_minutes"]["people"], day["vehicles"][0]["seats"]
     prices = []
     for size in range(1, seats):
-        for load in combinations(guests, size):
-            ready = [minutes(guest["earliest"]) for guest in load if "earliest" in guest]
+        for load in combinations(groups, size):
+            ready = [minutes(group["earliest"]) for group in load if "earliest" in group for _ in group["names"]]
             pickup = max(ready + [van_free + road])
-            rest = least_price(day, [guest for guest in guests if guest not in load], pickup + 2 * stop + road)
+            rest = least_price(day, [group for group in groups if group not in load], pickup + 2 * stop + road)
             prices.append(price(sum(pickup - time for time in ready), 2 * road) + rest)
     return min(prices, default=0)
 
 
-for seed in range(60):
-    day = days.airport_day(seed)
-    outcome = plan(f"airport day {seed}", day, effort=10)
-    best = least_price(day, day["guests"], minutes(day["starts"]))
-    assert price(outcome.lost(), outcome.driving) == best, f"airport day {seed}: {outcome} costs more than {best}"
+for make in [days.airport_day, days.airport_groups_day]:
+    for seed in range(100):
+        label, day = f"{make.__name__} {seed}", make(seed)
+        outcome, best = plan(label, day, effort=10), least_price(day, day["guests"], minutes(day["starts"]))
+        assert price(outcome.lost(), outcome.driving) == best, f"{label}: {outcome} doesn't cost {best}"
 
 # No guest need lose a minute on these, and one may lose a minute only to save four minutes of driving.
 for trips in [2, 3]:
