@@ -1382,3 +1382,113 @@ test "a transfer waits from their own earliest time until they get on" with scen
       """)
   })
 }
+
+test "guests go straight from one trip to the next, though that takes more driving" with scenarios {
+  source = `
+    {
+      "starts": "06:00", "ends": "18:00", "landings": ["Top", "Mid", "Lower", "Bottom"], "places": ["Base"],
+      "roads": [
+        {"from": "Base", "to": "Mid", "minutes": 45},
+        {"from": "Base", "to": "Lower", "minutes": 45},
+        {"from": "Mid", "to": "Lower", "minutes": 40}
+      ],
+      "vehicles": [{"name": "Van", "seats": 9, "raft_spaces": 1, "start": "Mid",
+        "overnight": "Lower"}],
+      "staff": [
+        {"name": "Dube", "drives": ["Van"], "start": "Mid", "overnight": "Lower"},
+        {"name": "Gift", "start": "Top", "overnight": "Base", "latest": "12:00"},
+        {"name": "Tembo", "start": "Base", "overnight": "Bottom", "earliest": "12:15"}
+      ],
+      "guests": [{"names": ["Ann", "Bo"], "start": "Top", "overnight": "Bottom"}],
+      "rafts": [{"names": ["Red"], "start": "Top", "overnight": "Bottom"}],
+      "trips": [
+        {"name": "Morning", "from": "Top", "to": "Mid", "launches": "08:00", "lands": "10:00",
+         "people": ["Gift", "Ann", "Bo"], "rafts": ["Red"]},
+        {"name": "Afternoon", "from": "Lower", "to": "Bottom", "launches": "13:00", "lands": "15:00",
+         "people": ["Tembo", "Ann", "Bo"], "rafts": ["Red"]}]
+    }
+    `
+  with_file(source, () => {
+    expect run_command("day.json") == printed("""
+      2 trips, 3 drives, 2 h 10 min of driving.
+      Waiting: none for any guest.
+      Detours: none for any guest.
+
+      == The day ==
+
+      08:00-10:00  Top -> Mid: on the river, Morning
+                   People: Gift, Ann, Bo
+                   Rafts: Red
+      10:00-10:40  Mid -> Lower: Van, driven by Dube
+                   People: Gift, Ann, Bo
+                   Rafts: Red
+      10:40-11:25  Lower -> Base: Van, driven by Dube
+                   People: Gift
+      12:15-13:00  Base -> Lower: Van, driven by Dube
+                   People: Tembo
+      13:00-15:00  Lower -> Bottom: on the river, Afternoon
+                   People: Tembo, Ann, Bo
+                   Rafts: Red
+
+      == Staff ==
+
+      Dube
+        10:00-10:40  Mid -> Lower   Drive Van
+                                    At Mid: load Red; pick up Gift, Ann, Bo
+                                    At Lower: drop off Ann, Bo; unload Red
+        10:40-11:25  Lower -> Base  Drive Van
+                                    At Base: drop off Gift
+        11:25-12:15  Base           Wait 50 min
+        12:15-13:00  Base -> Lower  Drive Van
+                                    At Base: pick up Tembo
+                                    At Lower: drop off Tembo
+        Overnight    Lower
+
+      Gift
+        08:00-10:00  Top -> Mid     On the river: Morning
+        10:00-10:40  Mid -> Lower   Ride in Van, driven by Dube
+        10:40-11:25  Lower -> Base  Ride in Van, driven by Dube
+        Overnight    Base
+
+      Tembo
+        12:15-13:00  Base -> Lower    Ride in Van, driven by Dube
+        13:00-15:00  Lower -> Bottom  On the river: Afternoon
+        Overnight    Bottom
+
+      == Guests ==
+
+      Ann
+        08:00-10:00  Top -> Mid       On the river: Morning
+        10:00-10:40  Mid -> Lower     Ride in Van, driven by Dube
+        10:40-13:00  Lower            Break 2 h 20 min
+        13:00-15:00  Lower -> Bottom  On the river: Afternoon
+        Overnight    Bottom
+
+      Bo
+        08:00-10:00  Top -> Mid       On the river: Morning
+        10:00-10:40  Mid -> Lower     Ride in Van, driven by Dube
+        10:40-13:00  Lower            Break 2 h 20 min
+        13:00-15:00  Lower -> Bottom  On the river: Afternoon
+        Overnight    Bottom
+
+      == Vehicles ==
+
+      Van
+        10:00-10:40  Mid -> Lower   Driven by Dube
+        10:40-11:25  Lower -> Base  Driven by Dube
+        11:25-12:15  Base           Stays here
+        12:15-13:00  Base -> Lower  Driven by Dube
+        Overnight    Lower
+
+      == Rafts ==
+
+      Red
+        08:00-10:00  Top -> Mid       On the river: Morning
+        10:00-10:40  Mid -> Lower     On Van, driven by Dube
+        10:40-13:00  Lower            Stays here
+        13:00-15:00  Lower -> Bottom  On the river: Afternoon
+        Overnight    Bottom
+
+      """)
+  })
+}
