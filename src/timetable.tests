@@ -1,8 +1,11 @@
 import random { Rng }
+import ./clock
 import ./day { Day, Mover, StopMinutes, Trip, TripId, Vehicle }
 import ./itinerary
-import ./plan { Plan, Rig }
+import ./plan { Plan, Rig, trail }
+import ./repair
 import ./roads { PlaceId, Road, RoadMap }
+import ./ruin
 import ./samples { draft_of, drive, load, one_trip, one_trip_legs }
 
 test "guests are fetched just in time, and taken home at once" {
@@ -201,4 +204,81 @@ test "no other times for the same drives would be kinder to the guests, or else 
       expect least < burden(other)
     }
   }
+}
+
+// There's a guest of each kind. Ann takes three trips, and is driven from the second to the third.
+// Bo takes one, Cy is a transfer with an earliest time, and Di is one without.
+const all_kinds = `
+  {
+    "starts": "05:00", "stop_minutes": {"people": 0}, "landings": ["Top", "Mid", "Lower", "Bottom"],
+    "places": ["Base"],
+    "roads": [{"from": "Base", "to": "Top", "minutes": 10}, {"from": "Base", "to": "Mid", "minutes": 20},
+      {"from": "Base", "to": "Lower", "minutes": 25}, {"from": "Top", "to": "Lower", "minutes": 30},
+      {"from": "Base", "to": "Bottom", "minutes": 35}],
+    "vehicles": [{"name": "Van", "seats": 5, "raft_spaces": 1, "start": "Base"},
+      {"name": "Jeep", "seats": 3, "start": "Base"}],
+    "staff": [{"name": "Dube", "drives": ["Van"], "start": "Base"},
+      {"name": "Gift", "drives": ["Jeep"], "start": "Base"}],
+    "rafts": [{"names": ["Red"], "start": "Top", "overnight": "Bottom"}],
+    "guests": [{"names": ["Ann", "Bo"], "start": "Base", "earliest": "06:00"},
+      {"names": ["Cy"], "start": "Base", "overnight": "Top", "earliest": "11:10"},
+      {"names": ["Di"], "start": "Lower", "overnight": "Mid"}],
+    "trips": [
+      {"name": "First", "from": "Top", "to": "Mid", "launches": "08:00", "lands": "09:00",
+       "people": ["Ann"], "rafts": ["Red"], "briefing": 15},
+      {"name": "Second", "from": "Mid", "to": "Lower", "launches": "10:00", "lands": "11:00",
+       "people": ["Ann", "Bo"], "rafts": ["Red"]},
+      {"name": "Third", "from": "Top", "to": "Bottom", "launches": "15:00", "lands": "17:00",
+       "people": ["Ann"], "rafts": ["Red"], "briefing": 10}]
+  }
+  `
+
+// The minutes of all the rows on a page, apart from its breaks.
+fn minutes_shown(page: Str) -> Int {
+  page.lines().filter(row => not row.contains("Break")).sum(row => {
+    (from, some(until)) = row.trim().cut(' ').0.cut('-') else return 0
+    (clock.parse(until) else panic("not a time")) - (clock.parse(from) else panic("not a time"))
+  })
+}
+
+// What NOTES.md says that a plan costs, in tenths of a minute of driving.
+fn price(plan: Plan) -> Int {
+  var total = 0
+  for leg in plan.legs {
+    if leg.way is :road(_) {
+      total += (leg.arrives - leg.departs) * (10 + leg.aboard.size)
+    }
+  }
+
+  for id: MoverId, mover in plan.day.movers {
+    if mover.role is :guest { total += 40 * minutes_shown(itinerary.write(plan, id)) }
+    own = trail(plan.legs, id)
+    for at in 1..own.size {
+      (:road(first), :road(second)) = (own[at - 1].way, own[at].way) else continue
+      if first.vehicle == second.vehicle { continue }
+      total += if mover.role is :guest { 120 } else if mover.role is :staff(_) { 20 } else { 50 }
+    }
+  }
+
+  total
+}
+
+test "every row on a guest's page counts against a plan, except for a break" {
+  people = each(0, 4)
+  problem = Problem(load(all_kinds, [(`"people": 0`, "\"people\": {people}")]))
+  var finished = 0
+  for seed in 0..100 {
+    var draft = Draft(problem), rng = random.new(seed)
+    var survey = Survey(problem, draft)
+    for _ in 0..10 {
+      ruin.ruin(problem, edit draft, edit survey, edit rng)
+      if not survey.is_on_time() { break }
+      repair.close_gaps(problem, edit draft, edit survey, edit rng)
+      if not survey.gaps.is_empty() { continue }
+      expect cost(problem, draft, survey) == price(Plan.checked(problem.day, legs(problem, draft)))
+      finished += 1
+    }
+  }
+
+  expect finished >= 300
 }
