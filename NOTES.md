@@ -1,13 +1,10 @@
 # Notes
 
 ## Open questions about the spec
-- **What should become of a pickup that can't go back to a round time?** Going back may start someone or
-  something before their hours, or call them away from a trip, as when the driver has only just landed.
-  Rules 3, 5 and 10 outrank the rounding. So that pickup is left off a round time, with no warning, and
-  the others are still rounded. It isn't moved later, and the day isn't refused.
-- **Which pickup is round, if only one of two can be?** The earlier one. No pickup is pushed off a round
-  time to put a later one on it. But one that can't be round anyway does leave earlier for a later one,
-  by no more than is needed.
+- **Is a file "touched" by the rules on transfers and on rides between trips, if its old plan had no such
+  wait or detour?** It's taken to be, as rule 14 says. Its plans are now judged in another way, so the
+  search may end on another plan, which is about as good. Keeping the old one would mean searching the old
+  way first, and then searching again on each day that had the fault.
 
 ## Rules that must always hold
 1. No vehicle moves without a driver who is in it, and who may drive it and tow its trailer.
@@ -33,15 +30,25 @@
     leaves later.
 13. A file without `round_pickups`, or with 1, gets just the output that it did before there was such a
     field.
+14. Rules 11 and 13 give way for these, and for nothing else:
+    - A file with a transfer who has their own `earliest`, or with a guest who has to be driven between two
+      of their trips, may get another plan.
+    - A file is refused if a road's entries disagree, or if a trip has rigging or derigging and no staff.
+    - The summary has a line for the guests who are on no trip or drive.
 
 ## Other rules
 The owner has settled these:
 - A trip's times are fixed. A day that can't keep them gets no plan at all, not a late one.
-- A detour counts against a plan as waiting does.
+- A detour counts against a plan as waiting does, even between a guest's own trips. So does getting on and
+  off there. A "Break" costs nothing.
 - How many people a raft holds is the booking's affair, and isn't checked.
 - `starts` is optional. A transfer waits from their own `earliest`, even if it's before `starts`. One with
   none may leave at any time within their hours. A guest who is on a trip never waits before their first leg.
-- For now, a plan isn't saved.
+- For now, a plan isn't saved, and a page doesn't say which plan it's from.
+- A pickup with no room to go back stays unrounded, with no warning. It isn't moved later.
+- If only one of two pickups can be round, it's the earlier. But one that can't be round anyway does leave
+  earlier for a later one, by no more than is needed.
+- There's no limit on the waiting that rounding adds.
 - Loading costs a plan only what it costs the guests. So with time to spare, a driver may unhitch a
   trailer and hitch it again later, where towing it along would be less work.
 - A guest's getting on and off counts as their time when plans are judged, though it isn't waiting.
@@ -102,4 +109,4 @@ How a day is read and planned:
 - People, rafts, vehicles and trailers all need different names. Names ignore case, and spaces at
   their ends, but are printed just as they were declared. An unknown field in the file is a mistake.
 - "This day can't work" is certain. Its reasons go by when each is due and free, and by the roads, but
-  not by `stop_minutes`. "No plan was found" only means that the search failed.
+  not by `stop_minutes` or the drivers' hours. "No plan was found" only means that the search failed.

@@ -31,7 +31,8 @@ A raft counts as aboard the vehicle, whether that or its trailer carries it. So 
 loaded when it changes vehicles, even along with its trailer. When a trailer is unhitched, every raft
 is unloaded, and those that go on are loaded again.
 
-A guest's stop between their own trips is a "Break", which the summary doesn't count as waiting.
+A guest's stop between their own trips is a "Break", which isn't waiting and doesn't count against a plan.
+Detours and getting on and off count there as they do at any other time.
 
 If any guests have no trip and no drive, as when one was left off their trip by a slip, the summary ends
 with their names, in the file's order: `On no trip or drive: Di, Bo.` The day is planned all the same.
@@ -219,13 +220,16 @@ Only tested:
   compares the loads with "The day". It times each "At" line and each trip's jobs, and compares the rows.
   It adds up the guests' "Wait" rows, finds the guests whose pages have no leg, and compares the summary.
 - **That a day without stop, rigging or briefing times keeps its plan.** On 28 made-up days, "The day" is
-  just what it was before there were such fields.
+  just what it was before there were such fields. No guest on those days is driven between two trips.
 - **That pickups go to round times.** Some 130 made-up days are planned with and without `round_pickups`.
   They get the same drives, and their times differ just as a slow model of the rounding says. On 28
-  days without the field, or with 1, the whole output is just what it was before there was such a field.
+  days without the field, or with 1, the whole output is just what it was before there was such a field,
+  apart from the line on guests with no trip or drive.
 - **That the drives are timed as well as they can be,** before any rounding. On 300 made-up days, no other
   times for the same drives keep the guests out for less time in all. So it is on 300 more whose stops
   and trips' jobs take time.
+- **That a plan is judged by what its guests' pages show.** On hundreds of plans for a day with transfers and
+  a guest on three trips, the search counts just the minutes of their rows, apart from the breaks.
 - **That transfers aren't held back.** On 200 small days of one van and an airport, the plan costs just what
   the best one does, found by trying everything. Beside trips, it has to do as well as a known plan.
 - **That a plan is found.** Made-up days that are known to have a plan have to get one, even with no minute

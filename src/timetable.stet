@@ -42,9 +42,9 @@ pub fn departures(problem: Problem, draft: Draft, survey: Survey) -> List<Int> {
   tug.settle(survey.departures, survey.links, pulls)
 }
 
-// A guest's cost runs from when they begin to wait, or are first needed, to when they're last free.
-// Their trips are the same in every plan, so only the time between those makes one plan cost them
-// more than another.
+// A guest's cost runs from when they begin to wait, or are first needed, to when they're last free,
+// less their breaks. Their trips are the same in every plan, so only their rides and waits make one
+// plan cost them more than another.
 pub fn cost(problem: Problem, draft: Draft, survey: Survey) -> Int {
   times = departures(problem, draft, survey)
   var total = 0
@@ -54,7 +54,7 @@ pub fn cost(problem: Problem, draft: Draft, survey: Survey) -> Int {
       stays = survey.stays[id]
       free_at = times[last] + draft.moves[last].minutes + stays[stays.size - 1].held
       out_from: Int = problem.day.waits_from(id) else (times[first] - stays[0].needed)
-      total += guest_minute * (free_at - out_from)
+      total += guest_minute * (free_at - out_from - break_minutes(problem, draft, stays, times))
     }
   }
 
@@ -65,6 +65,22 @@ pub fn cost(problem: Problem, draft: Draft, survey: Survey) -> Int {
   }
 
   total
+}
+
+// The time that a guest is idle between their first trip and their last. A direct drive across a
+// gap is no part of it.
+fn break_minutes(problem: Problem, draft: Draft, stays: [Stay], times: [Int]) -> Int {
+  first = stays.find_where(stay => is_trip(draft, stay.after)) else return 0
+  last = stays.find_last_where(stay => is_trip(draft, stay.before))
+    else panic("a stay ends at that trip")
+  stays[first..last + 1].sum(stay => {
+    free_at = times[stay.after] + draft.moves[stay.after].minutes + stay.held
+    times[stay.before] - stay.needed - free_at - problem.minutes(stay.from, stay.to)
+  })
+}
+
+fn is_trip(draft: Draft, position: Int) -> Bool {
+  draft.moves.get(position)?.way is some(:river(_))
 }
 
 fn is_change(draft: Draft, stay: Stay) -> Bool {

@@ -5,11 +5,13 @@ The digests are of the summary and "The day", as the last build without allowanc
 
 Likewise, a day that doesn't round its pickups has to get all that the last build without rounding printed.
 
-Neither build named the guests on no trip or drive, so that line is left to the replay.
+Neither build named the guests on no trip or drive, so that line is left to the replay. They also
+judged a guest's rides between trips in another way, so no day here has such a ride.
 """
 import hashlib
 import re
 import sys
+from itertools import count, islice
 
 sys.dont_write_bytecode = True
 import days
@@ -21,22 +23,32 @@ def with_zeros(day):
     return day | {"trips": trips, "stop_minutes": {"people": 0, "raft": 0, "trailer": 0}}
 
 
+def has_ride_between_trips(day):
+    trips = sorted(day["trips"], key=lambda trip: trip["launches"])
+    guests_trips = [[trip for trip in trips if name in trip["people"]] for group in day["guests"] for name in group["names"]]
+    return any(first["to"] != second["from"] for own in guests_trips for first, second in zip(own, own[1:]))
+
+
+def first_days(how_many, make):
+    return list(islice((day for day in map(make, count()) if not has_ride_between_trips(day)), how_many))
+
+
 def digest_of(outputs):
     return hashlib.sha256(re.sub("On no trip or drive: .*\n", "", "".join(outputs)).encode()).hexdigest()[:16]
 
 
-for make, count, digest in [
-    (days.planted_day, 20, "5b6d362e0b37f303"),
+for make, how_many, digest in [
+    (days.planted_day, 20, "39915858c502c8f0"),
     (days.ordinary_day, 4, "920250f59de03791"),
     (days.afloat_day, 4, "eba19b50b44a582b"),
 ]:
     for spelled in [dict, with_zeros]:
-        plans = [run(spelled(make(seed, 3)), effort=1).stdout.split("== Staff ==")[0] for seed in range(count)]
+        plans = [run(spelled(day), effort=1).stdout.split("== Staff ==")[0] for day in first_days(how_many, lambda seed: make(seed, 3))]
         assert digest_of(plans) == digest, f"{make.__name__} has other plans"
 
 for kind, chosen, digest in [
-    ("odd", [days.odd_day(seed) for seed in range(12)], "a32799e63270784a"),
-    ("timed planted", [days.timed_planted_day(seed, 2) for seed in range(12)], "11a0b3e52d91abf3"),
+    ("odd", first_days(12, days.odd_day), "ccc6142959f190b2"),
+    ("timed planted", first_days(12, lambda seed: days.timed_planted_day(seed, 2)), "c5c3c96909d79abb"),
     ("timed ordinary", [days.with_allowances(days.ordinary_day(seed, 2), seed) for seed in range(4)], "8e9c01dd1662e769"),
 ]:
     for field in [{}, {"round_pickups": 1}]:
