@@ -222,7 +222,7 @@ Only tested:
 - **That a day without stop, rigging or briefing times keeps its plan.** On 28 made-up days, "The day" is
   just what it was before there were such fields. No guest on those days is driven between two trips.
 - **That pickups go to round times.** Some 130 made-up days are planned with and without `round_pickups`.
-  They get the same drives, and their times differ just as a slow model of the rounding says. On 28
+  They get the same drives, and their times differ just as a slow model of the rounding says. On 32
   days without the field, or with 1, the whole output is just what it was before there was such a field,
   apart from the line on guests with no trip or drive.
 - **That the drives are timed as well as they can be,** before any rounding. On 300 made-up days, no other

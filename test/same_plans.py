@@ -33,6 +33,16 @@ def first_days(how_many, make):
     return list(islice((day for day in map(make, count()) if not has_ride_between_trips(day)), how_many))
 
 
+def with_hours_but_no_wait(seed):
+    """The transfers have no `earliest` of their own. Those who have one are on a trip, or stay put."""
+    day = days.with_transfers(days.ordinary_day(seed, 2), seed, 3)
+    day["guests"].append({"names": ["Idle"], "start": "Base"})
+    for group in day["guests"]:
+        if not group.pop("earliest", None):
+            group["earliest"] = "06:30"
+    return day
+
+
 def digest_of(outputs):
     return hashlib.sha256(re.sub("On no trip or drive: .*\n", "", "".join(outputs)).encode()).hexdigest()[:16]
 
@@ -50,6 +60,7 @@ for kind, chosen, digest in [
     ("odd", first_days(12, days.odd_day), "ccc6142959f190b2"),
     ("timed planted", first_days(12, lambda seed: days.timed_planted_day(seed, 2)), "c5c3c96909d79abb"),
     ("timed ordinary", [days.with_allowances(days.ordinary_day(seed, 2), seed) for seed in range(4)], "8e9c01dd1662e769"),
+    ("own hours", [with_hours_but_no_wait(seed) for seed in range(4)], "3cc5a711dce2de12"),
 ]:
     for field in [{}, {"round_pickups": 1}]:
         results = [run(day | field, effort=1) for day in chosen]
