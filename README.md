@@ -152,10 +152,10 @@ plan, and gains more from a higher `--effort`.
 1 is the same as leaving it out. A time is round if it's a multiple of those minutes, counted from 00:00.
 
 A guest whose first leg is a drive has a *pickup*, which is the start of "Getting on", or else the
-departure. The day is planned and timed as usual. Then each pickup goes back to the last
-round time, along with its drive. The drives that lead up to it leave earlier by no more than is needed,
-and a pickup on one of those goes back to a round time in its turn. Every other drive keeps its time, so
-staff's times and rides home aren't rounded.
+departure. The day is planned and timed as usual. Then each pickup goes back to the last round time, along
+with its drive. The drives that lead up to it leave earlier by no more than is needed, and a pickup on one
+of those goes back to a round time in its turn. Every other drive keeps its time, so staff's times and
+rides home aren't rounded.
 
 The minutes left over are ordinary waiting, on the pages and in the summary. With that field added to the
 example above, Ann's page begins:
@@ -214,7 +214,7 @@ These are proved too:
 Only tested:
 - **Reading the rest of the file:** seats, spaces, licenses, places, hours, trips, the minutes for
   each job and `round_pickups`. That's also where an upstream trip is refused.
-- **The printed text.** A separate script follows the plans for some 450 made-up days, and checks the
+- **The printed text.** A separate script follows the plans for some 700 made-up days, and checks the
   rules again from the file. It reads every line: the summary, the list under "The day", and each
   itinerary with its waits, breaks and notes. It has each driver do just what their own page says, and
   compares the loads with "The day". It times each "At" line and each trip's jobs, and compares the rows.
