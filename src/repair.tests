@@ -1,6 +1,18 @@
 import ./plan { Plan }
 import ./samples { all_afloat, load, one_trip }
 
+// Even an unfinished draft is on time, and breaks no rule but the one on trails. It breaks that one
+// only if it has a gap.
+pub fn expect_no_fault_but_gaps(problem: Problem, draft: Draft, survey: Survey) {
+  expect survey.is_on_time()
+  legs = timetable.legs(problem, draft)
+  if survey.gaps.is_empty() {
+    expect not Plan.checked(problem.day, legs).legs.is_empty()
+  } else {
+    expect Plan.checked(problem.day, legs) fails :broken_trail(_)
+  }
+}
+
 // Repairs the bare trips with each of several seeds, and counts the runs that close every gap.
 fn finished_runs(source: Str, runs: Int) -> Int {
   problem = Problem(load(source))
@@ -9,16 +21,8 @@ fn finished_runs(source: Str, runs: Int) -> Int {
     var draft = Draft(problem), rng = random.new(seed)
     var survey = Survey(problem, draft)
     close_gaps(problem, edit draft, edit survey, edit rng)
-
-    // Even an unfinished draft breaks no rule but the one on trails.
-    expect survey.is_on_time()
-    outcome = (Plan.checked(problem.day, timetable.legs(problem, draft)).legs.size
-        > 0) catch :broken_trail(_) {
-      false
-    }
-
-    expect outcome == survey.gaps.is_empty()
-    finished += Int(outcome)
+    expect_no_fault_but_gaps(problem, draft, survey)
+    finished += Int(survey.gaps.is_empty())
   }
 
   finished

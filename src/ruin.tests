@@ -1,7 +1,5 @@
-import ./plan { Plan }
 import ./repair
 import ./samples { all_afloat, draft_of, load, mover, one_trip, one_trip_legs }
-import ./timetable
 
 test "a drive outlives its driver only if another aboard may take the wheel" {
   for may_tow in [false, true] {
@@ -36,12 +34,7 @@ test "ruin and repair break no rule but the one on trails" (seed: u32) {
       ruin(problem, edit draft, edit survey, edit rng)
     }
 
-    expect survey.is_on_time() and survey == Survey(problem, draft)
-    passes = (Plan.checked(problem.day, timetable.legs(problem, draft)).legs.size
-        > 0) catch :broken_trail(_) {
-      false
-    }
-
-    expect passes == survey.gaps.is_empty()
+    expect survey == Survey(problem, draft)
+    repair.expect_no_fault_but_gaps(problem, draft, survey)
   }
 }

@@ -1,6 +1,9 @@
-// Days that several of these files use.
+// Days that several of these files use. A test that needs a day like one of them says just what's
+// different.
+import json
 import ../samples { edited }
 
+// Nobody has to come home, and stops take no time.
 pub const long_rigging = `
   {
     "starts": "06:00", "landings": ["Top", "Bottom"], "places": ["Base"],
@@ -19,31 +22,13 @@ pub const long_rigging = `
   }
   `
 
-pub const rigged_run = `
-  {
-    "starts": "06:00", "ends": "18:00", "stop_minutes": {"people": 3, "raft": 5, "trailer": 10},
-    "landings": ["Top", "Bottom"], "places": ["Base"],
-    "roads": [
-      {"from": "Base", "to": "Top", "minutes": 15},
-      {"from": "Base", "to": "Bottom", "minutes": 30}
-    ],
-    "trailers": [{"name": "Flatbed", "raft_spaces": 1, "start": "Base"}],
-    "vehicles": [{"name": "Van", "seats": 5, "tows": ["Flatbed"], "start": "Base"}],
-    "rafts": [{"names": ["Red"], "start": "Base"}],
-    "staff": [
-      {"name": "Dube", "drives": ["Van"], "tows": ["Flatbed"], "start": "Base"},
-      {"name": "Gift", "start": "Base"}
-    ],
-    "guests": [{"names": ["Ann", "Bo"], "start": "Base"}],
-    "trips": [{"name": "Run", "from": "Top", "to": "Bottom", "launches": "09:00", "lands": "11:00",
-      "people": ["Gift", "Ann", "Bo"], "rafts": ["Red"], "rigging": 45, "briefing": 15,
-      "derigging": 20}]
-  }
-  `
+// Every kind of stop and job takes time, and everyone starts and ends at Base.
+pub const rigged_run: Str = embed "../../examples/rigging.json"
 
+// Unless her pickup is rounded, Ann leaves the lodge at 08:43.
 pub const lodge_pickup = `
   {
-    "round_pickups": 5, "starts": "06:00", "ends": "18:00",
+    "starts": "06:00", "ends": "18:00",
     "landings": ["Top", "Bottom"], "places": ["Base", "Lodge"],
     "roads": [
       {"from": "Base", "to": "Lodge", "minutes": 8},
@@ -61,5 +46,13 @@ pub const lodge_pickup = `
   `
 
 pub fn rounding_to(source: Str, minutes: Int) -> Text {
-  edited(source, [(`"round_pickups": 5`, "\"round_pickups\": {minutes}")])
+  edited(source, [(`"starts"`, "\"round_pickups\": {minutes}, \"starts\"")])
+}
+
+// Returns a day with each field of the JSON object `fields` added, or put in place of its own.
+pub fn with_fields(source: Str, fields: Str) -> Text {
+  var day = json.Tree.read_json(source) else panic("the day isn't JSON")
+  some(:object(changes)) = json.Tree.read_json(fields) else panic("the fields aren't an object")
+  for at, name in changes.names { _ = day.put(name, changes.values[at]) }
+  day.json()
 }

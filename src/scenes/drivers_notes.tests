@@ -1,6 +1,7 @@
 // The lines under a drive on its driver's page.
 import server/scenarios { run_command }
 import ../main { printed, with_file }
+import ./days { with_fields }
 
 test "a driver is told whom to collect at each stop, in the day's order" with scenarios {
   source = `
@@ -52,17 +53,23 @@ test "a driver is told whom to collect at each stop, in the day's order" with sc
   })
 }
 
+// Red has to get from Base to the river, past a gate where drivers or vehicles can change.
+const past_the_gate = `
+  {
+    "starts": "06:00", "ends": "18:00", "landings": ["Top", "Bottom"], "places": ["Base", "Gate"],
+    "roads": [
+      {"from": "Base", "to": "Gate", "minutes": 30},
+      {"from": "Gate", "to": "Top", "minutes": 20}
+    ],
+    "rafts": [{"names": ["Red"], "start": "Base", "overnight": "Bottom"}]
+  }
+  `
+
 test "a driver who takes over is told who and what is already aboard" with scenarios {
-  source = `
+  source = with_fields(past_the_gate, `
     {
-      "starts": "06:00", "ends": "18:00", "landings": ["Top", "Bottom"], "places": ["Base", "Gate"],
-      "roads": [
-        {"from": "Base", "to": "Gate", "minutes": 30},
-        {"from": "Gate", "to": "Top", "minutes": 20}
-      ],
       "vehicles": [{"name": "Van", "seats": 4, "raft_spaces": 1, "start": "Base",
         "overnight": "Top"}],
-      "rafts": [{"names": ["Red"], "start": "Base", "overnight": "Bottom"}],
       "staff": [
         {"name": "Dube", "drives": ["Van"], "start": "Base", "overnight": "Gate",
          "latest": "08:40"},
@@ -76,7 +83,7 @@ test "a driver who takes over is told who and what is already aboard" with scena
       "trips": [{"name": "Morning", "from": "Top", "to": "Bottom", "launches": "09:00",
         "lands": "12:00", "people": ["Chipo", "Ann", "Bo"], "rafts": ["Red"]}]
     }
-    `
+    `)
   with_file(source, () => {
     expect run_command("day.json --for Dube") == printed("""
       Dube
@@ -101,13 +108,8 @@ test "a driver who takes over is told who and what is already aboard" with scena
 }
 
 test "a raft that changes vehicles with its trailer is unloaded and loaded" with scenarios {
-  source = `
+  source = with_fields(past_the_gate, `
     {
-      "starts": "06:00", "ends": "18:00", "landings": ["Top", "Bottom"], "places": ["Base", "Gate"],
-      "roads": [
-        {"from": "Base", "to": "Gate", "minutes": 30},
-        {"from": "Gate", "to": "Top", "minutes": 20}
-      ],
       "trailers": [{"name": "Flatbed", "raft_spaces": 1, "start": "Base", "overnight": "Top"}],
       "vehicles": [
         {"name": "Van", "seats": 4, "tows": ["Flatbed"], "start": "Base", "overnight": "Gate",
@@ -115,14 +117,13 @@ test "a raft that changes vehicles with its trailer is unloaded and loaded" with
         {"name": "Unimog", "seats": 4, "tows": ["Flatbed"], "start": "Gate", "overnight": "Top",
          "earliest": "08:40"}
       ],
-      "rafts": [{"names": ["Red"], "start": "Base", "overnight": "Bottom"}],
       "staff": [{"name": "Dube", "drives": ["Van", "Unimog"], "tows": ["Flatbed"],
         "start": "Base", "overnight": "Bottom"}],
       "guests": [{"names": ["Ann"], "start": "Base", "overnight": "Bottom"}],
       "trips": [{"name": "Morning", "from": "Top", "to": "Bottom", "launches": "09:00",
         "lands": "12:00", "people": ["Dube", "Ann"], "rafts": ["Red"]}]
     }
-    `
+    `)
   with_file(source, () => {
     expect run_command("day.json --for Dube") == printed("""
       Dube

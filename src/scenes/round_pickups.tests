@@ -2,10 +2,10 @@
 import server/scenarios { run_command }
 import ../main { printed, with_file }
 import ../samples { edited }
-import ./days { lodge_pickup, rounding_to }
+import ./days { lodge_pickup, rigged_run, rounding_to }
 
 test "a pickup goes back to a round time, with the drive that leads up to it" with scenarios {
-  with_file(lodge_pickup, () => {
+  with_file(rounding_to(lodge_pickup, 5), () => {
     expect run_command("day.json --for Dube") == printed("""
       Dube
         08:32-08:40  Base -> Lodge    Drive Van
@@ -219,30 +219,8 @@ test "an earlier pickup is rounded in its turn, and what's left over is waiting"
   })
 }
 
-const guide_goes_ahead = `
-  {
-    "round_pickups": 5, "starts": "06:00", "ends": "18:00",
-    "stop_minutes": {"people": 3, "raft": 5, "trailer": 10},
-    "landings": ["Top", "Bottom"], "places": ["Base"],
-    "roads": [
-      {"from": "Base", "to": "Top", "minutes": 15},
-      {"from": "Base", "to": "Bottom", "minutes": 30}
-    ],
-    "trailers": [{"name": "Flatbed", "raft_spaces": 1, "start": "Base"}],
-    "vehicles": [{"name": "Van", "seats": 5, "tows": ["Flatbed"], "start": "Base"}],
-    "rafts": [{"names": ["Red"], "start": "Base"}],
-    "staff": [
-      {"name": "Dube", "drives": ["Van"], "tows": ["Flatbed"], "start": "Base"},
-      {"name": "Gift", "start": "Base"}
-    ],
-    "guests": [{"names": ["Ann", "Bo"], "start": "Base"}],
-    "trips": [{"name": "Run", "from": "Top", "to": "Bottom", "launches": "09:00", "lands": "11:00",
-      "people": ["Gift", "Ann", "Bo"], "rafts": ["Red"], "rigging": 45, "briefing": 15, "derigging": 20}]
-  }
-  `
-
 test "drives with time to spare before a pickup keep their times" with scenarios {
-  with_file(guide_goes_ahead, () => {
+  with_file(rounding_to(rigged_run, 5), () => {
     expect run_command("day.json --for Dube") == printed("""
       Dube
         07:09-07:27  Base            Loading
@@ -282,7 +260,7 @@ test "drives with time to spare before a pickup keep their times" with scenarios
 }
 
 test "staff make way for a pickup, but their times aren't rounded" with scenarios {
-  with_file(rounding_to(guide_goes_ahead, 30), () => {
+  with_file(rounding_to(rigged_run, 30), () => {
     expect run_command("day.json --for Gift") == printed("""
       Gift
         07:09-07:12  Base            Getting on

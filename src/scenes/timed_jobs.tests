@@ -2,7 +2,7 @@
 import server/scenarios { run_command }
 import ../main { printed, with_file }
 import ../samples { edited }
-import ./days { long_rigging }
+import ./days { long_rigging, rigged_run }
 
 test "rigging, briefing and derigging have rows of their own, and aren't waiting" with scenarios {
   source = `
@@ -87,30 +87,20 @@ test "the guide and the raft go ahead, to spare the guests the rigging" with sce
   })
 }
 
-const no_minute_to_spare = `
-  {
-    "starts": "07:34", "ends": "12:08", "stop_minutes": {"people": 3, "raft": 5, "trailer": 10},
-      "landings": ["Top", "Bottom"], "places": ["Base"],
-    "roads": [
-      {"from": "Base", "to": "Top", "minutes": 20},
-      {"from": "Top", "to": "Bottom", "minutes": 25},
-      {"from": "Bottom", "to": "Base", "minutes": 30}
-    ],
-    "trailers": [{"name": "Flatbed", "raft_spaces": 1, "start": "Base"}],
-    "vehicles": [{"name": "Van", "seats": 4, "tows": ["Flatbed"], "start": "Base"}],
-    "rafts": [{"names": ["Red"], "start": "Base"}],
-    "staff": [
-      {"name": "Dube", "drives": ["Van"], "tows": ["Flatbed"], "start": "Base"},
-      {"name": "Gift", "start": "Base"}
-    ],
-    "guests": [{"names": ["Ann"], "start": "Base"}],
-    "trips": [{"name": "Run", "from": "Top", "to": "Bottom", "launches": "09:00", "lands": "11:00",
-      "people": ["Gift", "Ann"], "rafts": ["Red"], "rigging": 25, "briefing": 15, "derigging": 12}]
-  }
-  `
+// The day starts just in time for the first loading, and ends with the last unloading.
+fn no_minute_to_spare() -> Text {
+  edited(rigged_run, [
+    (`"starts": "06:00", "ends": "18:00"`, `"starts": "07:34", "ends": "12:08"`),
+    (`"minutes": 15}`, `"minutes": 20}, {"from": "Top", "to": "Bottom", "minutes": 25}`),
+    (`"rigging": 45`, `"rigging": 25`),
+    (`"derigging": 20`, `"derigging": 12`),
+    (`"seats": 5`, `"seats": 4`),
+    (`"Ann", "Bo"`, `"Ann"`),
+  ])
+}
 
 test "a day with just enough time for its stops and jobs gets them all" with scenarios {
-  with_file(no_minute_to_spare, () => {
+  with_file(no_minute_to_spare(), () => {
     expect run_command("day.json") == printed("""
       1 trip, 3 drives, 1 h 15 min of driving.
       Waiting: 1 of 1 guest, at most 47 min each.
@@ -211,7 +201,7 @@ test "a day with just enough time for its stops and jobs gets them all" with sce
 }
 
 test "with a minute less, it gets no plan" with scenarios {
-  with_file(edited(no_minute_to_spare, [each(("12:08", "12:07"), ("07:34", "07:35"))]), () => {
+  with_file(edited(no_minute_to_spare(), [each(("12:08", "12:07"), ("07:34", "07:35"))]), () => {
     result = run_command("day.json")
     expect result.exit_code == 1 and result.stdout == ""
     expect result.stderr.starts_with("shuttles: no plan was found.")
