@@ -2,6 +2,7 @@
 // the same for what it prints, with a file for each topic.
 import server/scenarios { CommandResult, run_command, start_command }
 import ./samples { edited, one_trip }
+import ./scenes/days { steep_climb }
 
 pub fn with_file(source: Str, scene: fn()) {
   scenarios.run(main, autostart: false, files: [("day.json", source)], scene)
@@ -25,6 +26,20 @@ test "--for prints one page of the same plan" with scenarios {
     page = run_command("day.json --effort 1 --for ann").stdout
     expect page.starts_with("Ann\n  08:40-09:00") and page.ends_with("Overnight    Hotel\n")
     expect run_command("day.json --effort 1").stdout.contains(page)
+    expect run_command("day.json --for Zed")
+      == CommandResult { exit_code: 2, stderr: "shuttles: nobody and nothing is named \"Zed\"\n" }
+  })
+}
+
+test "--for takes a thing's name too, in any case, and no name that the day lacks" with scenarios {
+  with_file(steep_climb, () => {
+    expect run_command("- --for VAN", input: steep_climb) == printed("""
+      Van
+        10:30-11:00  Top -> Bottom  Driven by Dube
+        11:00-11:45  Bottom -> Top  Driven by Dube
+        Overnight    Top
+
+      """)
     expect run_command("day.json --for Zed")
       == CommandResult { exit_code: 2, stderr: "shuttles: nobody and nothing is named \"Zed\"\n" }
   })

@@ -45,6 +45,24 @@ pub const lodge_pickup = `
   }
   `
 
+// The quickest way back up from Bottom is past the gate, in 45 minutes.
+pub const steep_climb = `
+  {
+    "starts": "06:00", "ends": "18:00", "landings": ["Top", "Bottom"], "places": ["Gate"],
+    "roads": [
+      {"from": "Top", "to": "Bottom", "minutes": 30, "minutes_back": 55},
+      {"from": "Top", "to": "Gate", "minutes": 20},
+      {"from": "Gate", "to": "Bottom", "minutes": 25}
+    ],
+    "vehicles": [{"name": "Van", "seats": 2, "raft_spaces": 1, "start": "Top"}],
+    "staff": [{"name": "Dube", "drives": ["Van"], "start": "Top"}],
+    "guests": [{"names": ["Ann"], "start": "Top"}],
+    "rafts": [{"names": ["Red"], "start": "Top"}],
+    "trips": [{"name": "Run", "from": "Top", "to": "Bottom", "launches": "09:00", "lands": "11:00",
+      "people": ["Ann"], "rafts": ["Red"]}]
+  }
+  `
+
 pub fn rounding_to(source: Str, minutes: Int) -> Text {
   edited(source, [(`"starts"`, "\"round_pickups\": {minutes}, \"starts\"")])
 }

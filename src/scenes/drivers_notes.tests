@@ -174,3 +174,39 @@ test "the note on leaving a vehicle comes last" with scenarios {
       """)
   })
 }
+
+test "a driver who goes elsewhere first is told when they'll take the vehicle again"
+    with scenarios {
+  source = `
+    {
+      "starts": "06:00", "ends": "18:00", "landings": ["Top", "Bottom"],
+      "roads": [{"from": "Top", "to": "Bottom", "minutes": 30}],
+      "vehicles": [
+        {"name": "Truck", "seats": 3, "raft_spaces": 1, "start": "Top"},
+        {"name": "Van", "seats": 2, "start": "Top"}
+      ],
+      "staff": [
+        {"name": "Dube", "drives": ["Truck"], "start": "Top"},
+        {"name": "Gift", "drives": ["Van"], "start": "Top"}
+      ],
+      "guests": [{"names": ["Ann"], "start": "Top"}],
+      "rafts": [{"names": ["Red"], "start": "Top"}],
+      "trips": [{"name": "Run", "from": "Top", "to": "Bottom", "launches": "09:00", "lands": "11:00",
+        "people": ["Dube", "Gift", "Ann"], "rafts": ["Red"]}]
+    }
+    `
+  with_file(source, () => {
+    expect run_command("day.json --for Dube") == printed("""
+      Dube
+        08:00-08:30  Top -> Bottom  Drive Truck
+                                    Leave Truck here, for you at 11:00
+        08:30-09:00  Bottom -> Top  Ride in Van, driven by Gift
+        09:00-11:00  Top -> Bottom  On the river: Run
+        11:00-11:30  Bottom -> Top  Drive Truck
+                                    At Bottom: load Red; pick up Gift, Ann
+                                    At Top: drop off Gift, Ann; unload Red
+        Overnight    Top
+
+      """)
+  })
+}

@@ -2,7 +2,7 @@
 import server/scenarios { CommandResult, run_command }
 import ../main { with_day, with_file }
 import ../samples { edited }
-import ./days { lodge_pickup, long_rigging, rigged_run, rounding_to }
+import ./days { lodge_pickup, long_rigging, rigged_run, rounding_to, steep_climb, with_fields }
 
 test "an impossible day prints its reasons, and no plan" with scenarios {
   with_day([(`"name": "Gift"`, `"name": "Gift", "earliest": "08:45"`)], () => {
@@ -25,6 +25,22 @@ test "a guest who can't make the briefing is told when it starts" with scenarios
   })
 }
 
+test "a raft is stranded if nobody may tow the only trailer" with scenarios {
+  source = with_fields(steep_climb, `
+    {
+      "trailers": [{"name": "Flatbed", "raft_spaces": 1, "start": "Top"}],
+      "vehicles": [{"name": "Van", "seats": 2, "tows": ["Flatbed"], "start": "Top"}]
+    }
+    `)
+  with_file(source, () => {
+    expect run_command("day.json") == CommandResult {
+      exit_code: 1,
+      stderr: "shuttles: this day can't work:\n  Red must be at Top by 18:00 for the night, "
+        + "but no vehicle with a driver can carry a raft.\n",
+    }
+  })
+}
+
 test "a search that fails says so, and prints no plan" with scenarios {
   with_day([(`["Gift", "Ann"`, `["Dube", "Gift", "Ann"`)], () => {
     result = run_command("day.json --effort 1")
@@ -41,6 +57,14 @@ test "a road that's listed again with another time is a mistake in the file" wit
       stderr: "shuttles: the road from Bottom to Base: it's listed twice, with different times. "
         + "List it once, with minutes_back if the way back differs\n",
     }
+  })
+}
+
+test "a trip that goes upstream is a mistake in the file" with scenarios {
+  upstream = (`"Run", "from": "Top", "to": "Bottom"`, `"Run", "from": "Bottom", "to": "Top"`)
+  with_file(edited(steep_climb, [upstream]), () => {
+    expect run_command("day.json")
+      == CommandResult { exit_code: 2, stderr: "shuttles: Run: Top isn't downstream of Bottom\n" }
   })
 }
 

@@ -2,7 +2,7 @@
 import server/scenarios { run_command }
 import ../main { printed, with_file }
 import ../samples { edited }
-import ./days { lodge_pickup, rigged_run, rounding_to }
+import ./days { lodge_pickup, rigged_run, rounding_to, with_fields }
 
 test "a pickup goes back to a round time, with the drive that leads up to it" with scenarios {
   with_file(rounding_to(lodge_pickup, 5), () => {
@@ -276,6 +276,40 @@ test "staff make way for a pickup, but their times aren't rounded" with scenario
         12:24-12:54  Bottom -> Base  Ride in Van, driven by Dube
         12:54-12:57  Base            Getting off
         Overnight    Base
+
+      """)
+  })
+}
+
+test "a pickup with no room to go back isn't rounded, and a later one still is" with scenarios {
+  source = with_fields(rounding_to(lodge_pickup, 15), `
+    {
+      "roads": [
+        {"from": "Base", "to": "Lodge", "minutes": 8},
+        {"from": "Lodge", "to": "Top", "minutes": 17}
+      ],
+      "vehicles": [{"name": "Van", "seats": 2, "start": "Base", "overnight": "Top"}],
+      "staff": [{"name": "Dube", "drives": ["Van"], "start": "Base", "overnight": "Top"}],
+      "guests": [
+        {"names": ["Ann"], "start": "Base", "overnight": "Lodge", "earliest": "07:07"},
+        {"names": ["Bo"], "start": "Lodge", "overnight": "Bottom"}
+      ],
+      "rafts": [{"names": ["Red"], "start": "Top", "overnight": "Bottom"}],
+      "trips": [{"name": "Run", "from": "Top", "to": "Bottom", "launches": "09:00", "lands": "11:00",
+        "people": ["Bo"], "rafts": ["Red"]}]
+    }
+    `)
+  with_file(source, () => {
+    expect run_command("day.json --for Dube") == printed("""
+      Dube
+        07:07-07:15  Base -> Lodge  Drive Van
+                                    At Base: pick up Ann
+                                    At Lodge: drop off Ann
+        07:15-08:30  Lodge          Wait 1 h 15 min
+        08:30-08:47  Lodge -> Top   Drive Van
+                                    At Lodge: pick up Bo
+                                    At Top: drop off Bo
+        Overnight    Top
 
       """)
   })
