@@ -22,13 +22,14 @@ pub fn find(day: Day) -> List<Text> {
   found
 }
 
-// A journey by road that a mover can't avoid. If it's already in the right place, from equals to.
-data Transfer { from: PlaceId, free_at: Minute, to: PlaceId, due_at: Minute, purpose: Text }
+// A mover has to make this by road, in any plan. If it's already in the right place, from equals
+// to.
+data Journey { from: PlaceId, free_at: Minute, to: PlaceId, due_at: Minute, purpose: Text }
 
-fn transfers(day: Day, id: MoverId) -> List<Transfer> {
+fn journeys(day: Day, id: MoverId) -> List<Journey> {
   proved require Int(id) < day.movers.size
   claim if has_clear_diary(day, id) {
-    every transfer in result { is_needed(day, id, transfer) }
+    every journey in result { is_needed(day, id, journey) }
   }
 
   mover = day.movers[id]
@@ -36,10 +37,10 @@ fn transfers(day: Day, id: MoverId) -> List<Transfer> {
   prove if has_clear_diary(day, id) { are_apart(day, id, booked) }
   prove every trip in booked { day.trips.has(trip) and trip.aboard.has(id) }
 
-  var found = List<Transfer>(), from = mover.start, free_at = mover.earliest
+  var found = List<Journey>(), from = mover.start, free_at = mover.earliest
   for at, trip in booked {
     invariant if has_clear_diary(day, id) {
-      every transfer in found { is_needed(day, id, transfer) }
+      every journey in found { is_needed(day, id, journey) }
     }
 
     invariant if at == 0 {
@@ -49,12 +50,12 @@ fn transfers(day: Day, id: MoverId) -> List<Transfer> {
     }
 
     due_at = trip.due_at(mover.role)
-    found.push(Transfer { from, free_at, to: trip.from, due_at, purpose: trip.name })
+    found.push(Journey { from, free_at, to: trip.from, due_at, purpose: trip.name })
     (from, free_at) = (trip.to, trip.free_at(mover.role))
   }
 
   found
-    + [Transfer { from, free_at, to: mover.overnight, due_at: mover.latest, purpose: "the night" }]
+    + [Journey { from, free_at, to: mover.overnight, due_at: mover.latest, purpose: "the night" }]
 }
 
 fn first_obstacle(day: Day, outfits: [Outfit], id: MoverId) -> Text? {
@@ -63,25 +64,24 @@ fn first_obstacle(day: Day, outfits: [Outfit], id: MoverId) -> Text? {
 
   proof what_a_plan_shows(day, id)
   mover = day.movers[id]
-  for transfer in transfers(day, id) {
-    reason = obstacle(day, outfits, id, transfer) else continue
-    return "{mover.name} must be at {day.place_name(transfer.to)} by {clock.format(transfer.due_at)} for {transfer.purpose}, but {reason}."
+  for journey in journeys(day, id) {
+    reason = obstacle(day, outfits, id, journey) else continue
+    return "{mover.name} must be at {day.place_name(journey.to)} by {clock.format(journey.due_at)} for {journey.purpose}, but {reason}."
   }
 
   none
 }
 
-fn obstacle(day: Day, outfits: [Outfit], id: MoverId, transfer: Transfer) -> Text? {
+fn obstacle(day: Day, outfits: [Outfit], id: MoverId, journey: Journey) -> Text? {
   proved require covers(outfits, day, id)
-  claim if is_possible(day, id, transfer) { result is none }
+  claim if is_possible(day, id, journey) { result is none }
 
-  (from, free_at) = (day.place_name(transfer.from), clock.format(transfer.free_at))
-  if transfer.free_at > transfer.due_at { return "isn't free until {free_at}" }
-  if transfer.from == transfer.to { return none }
+  (from, free_at) = (day.place_name(journey.from), clock.format(journey.free_at))
+  if journey.free_at > journey.due_at { return "isn't free until {free_at}" }
+  if journey.from == journey.to { return none }
 
-  minutes =
-    day.map.minutes(transfer.from, transfer.to) else return "no road leads there from {from}"
-  if transfer.free_at + minutes > transfer.due_at {
+  minutes = day.map.minutes(journey.from, journey.to) else return "no road leads there from {from}"
+  if journey.free_at + minutes > journey.due_at {
     return "can't leave {from} until {free_at}, and the drive takes {minutes} min"
   }
 

@@ -59,12 +59,12 @@ spec fn is_ashore(day: Day, id: MoverId, from: Int, until: Int) -> Bool {
   }
 }
 
-// The transfer leads from one of the mover's appointments to the next.
-spec fn is_needed(day: Day, id: MoverId, transfer: Transfer) -> Bool {
-  is_set_down(day, id, transfer.from, transfer.free_at)
-    and is_due(day, id, transfer.to, transfer.due_at)
-    and transfer.free_at <= transfer.due_at
-    and is_ashore(day, id, transfer.free_at, transfer.due_at)
+// The journey leads from one of the mover's appointments to the next.
+spec fn is_needed(day: Day, id: MoverId, journey: Journey) -> Bool {
+  is_set_down(day, id, journey.from, journey.free_at)
+    and is_due(day, id, journey.to, journey.due_at)
+    and journey.free_at <= journey.due_at
+    and is_ashore(day, id, journey.free_at, journey.due_at)
 }
 
 spec fn can_get(day: Day, id: MoverId, from: PlaceId, to: PlaceId, minutes: Int) -> Bool {
@@ -72,20 +72,20 @@ spec fn can_get(day: Day, id: MoverId, from: PlaceId, to: PlaceId, minutes: Int)
     and (from == to or rules.can_go_by_road(day, id))
 }
 
-spec fn is_possible(day: Day, id: MoverId, transfer: Transfer) -> Bool {
-  can_get(day, id, transfer.from, transfer.to, transfer.due_at - transfer.free_at)
+spec fn is_possible(day: Day, id: MoverId, journey: Journey) -> Bool {
+  can_get(day, id, journey.from, journey.to, journey.due_at - journey.free_at)
 }
 
 proof fn what_a_plan_shows(day: Day, id: MoverId) {
   require Int(id) < day.movers.size
   claim if has_a_plan(day) { has_clear_diary(day, id) }
-  claim every transfer: Transfer {
-    if has_a_plan(day) and is_needed(day, id, transfer) { is_possible(day, id, transfer) }
+  claim every journey: Journey {
+    if has_a_plan(day) and is_needed(day, id, journey) { is_possible(day, id, journey) }
   } by {
     prove every legs: List<Leg> {
-      if rules.all_kept(day, legs) { is_possible(day, id, transfer) }
+      if rules.all_kept(day, legs) { is_possible(day, id, journey) }
     } by {
-      transfer_is_made(day, legs, id, transfer)
+      journey_is_made(day, legs, id, journey)
     }
   }
 
@@ -132,38 +132,38 @@ proof fn time_moves_on(day: Day, legs: [Leg], mover: Int, done: Int) {
   if done > 0 { time_moves_on(day, legs, mover, done - 1) }
 }
 
-proof fn transfer_is_made(day: Day, legs: [Leg], id: MoverId, transfer: Transfer) {
-  require Int(id) < day.movers.size, rules.all_kept(day, legs), is_needed(day, id, transfer)
-  claim is_possible(day, id, transfer)
+proof fn journey_is_made(day: Day, legs: [Leg], id: MoverId, journey: Journey) {
+  require Int(id) < day.movers.size, rules.all_kept(day, legs), is_needed(day, id, journey)
+  claim is_possible(day, id, journey)
 
   landed = day.trips.find_where(
     trip => trip.aboard.has(id)
-      and trip.to == transfer.from
-      and free_after(day, trip, id) == transfer.free_at
+      and trip.to == journey.from
+      and free_after(day, trip, id) == journey.free_at
   )
   launching = day.trips.find_where(
     trip => trip.aboard.has(id)
-      and trip.from == transfer.to
-      and due_for(day, trip, id) == transfer.due_at
+      and trip.from == journey.to
+      and due_for(day, trip, id) == journey.due_at
   )
   first = if landed is some(trip) { leg_of(day, legs, trip) + 1 } else { 0 }
   done = if launching is some(trip) { leg_of(day, legs, trip) } else { legs.size }
 
-  // So the transfer spans legs[first..done]. Those can't be the wrong way round, since the mover is
+  // So the journey spans legs[first..done]. Those can't be the wrong way round, since the mover is
   // free before it's due.
   prove rules.has_full_time(day, legs, id)
   if first > 0 { busy_while_moving(day, legs, id, first - 1) }
   if done < legs.size { busy_while_moving(day, legs, id, done) }
   prove first <= done
 
-  // The legs in between lie inside the transfer, when the mover is ashore, so none can be a trip.
+  // The legs in between lie inside the journey, when the mover is ashore, so none can be a trip.
   prove every at in first..done {
-    is_driven_within(legs[at], id, transfer.free_at, transfer.due_at)
+    is_driven_within(legs[at], id, journey.free_at, journey.due_at)
   } by {
     busy_while_moving(day, legs, id, at)
   }
 
-  drives_add_up(day, legs, id, first, done, transfer.free_at, transfer.due_at)
+  drives_add_up(day, legs, id, first, done, journey.free_at, journey.due_at)
 }
 
 spec fn is_driven_within(leg: Leg, id: MoverId, since: Int, until: Int) -> Bool {
