@@ -1,11 +1,12 @@
 // The ways that a day's vehicles, trailers and drivers can be put together.
 import ./day { Day, MoverId }
-import ./plan { Leg, Rig }
+import ./plan { Crew, Leg }
 import ./rules { role }
 
 part proofs/fleet
 
-// A vehicle, alone or with one trailer, that somebody may drive.
+// A vehicle, alone or with one trailer, that somebody may drive. With one of those drivers, it
+// makes a Crew.
 pub data Outfit {
   vehicle: MoverId,
   trailer: MoverId?,
@@ -24,8 +25,8 @@ pub fn outfits(day: Day) -> List<Outfit> {
 
   var found = List<Outfit>()
   for id: MoverId, mover in day.movers {
-    invariant every rig: Rig {
-      if Int(rig.vehicle) < Int(id) and is_licensed(day, rig) { is_listed(found, day, rig) }
+    invariant every crew: Crew {
+      if Int(crew.vehicle) < Int(id) and is_licensed(day, crew) { is_listed(found, day, crew) }
     }
 
     :vehicle(vehicle) = mover.role else continue
@@ -39,10 +40,11 @@ pub fn outfits(day: Day) -> List<Outfit> {
 
     found.push(alone)
     for at, trailer in vehicle.tows {
-      invariant every rig: Rig {
-        is_done = Int(rig.vehicle) < Int(id)
-          or (rig.vehicle == id and if rig.trailer is some(towed) { vehicle.tows[..at].has(towed) })
-        if is_done and is_licensed(day, rig) { is_listed(found, day, rig) }
+      invariant every crew: Crew {
+        is_done = Int(crew.vehicle) < Int(id)
+          or (crew.vehicle == id
+            and if crew.trailer is some(towed) { vehicle.tows[..at].has(towed) })
+        if is_done and is_licensed(day, crew) { is_listed(found, day, crew) }
       }
 
       :trailer(spaces) = day.movers[trailer].role else panic("a vehicle only tows trailers")

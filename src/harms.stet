@@ -2,7 +2,7 @@
 // every Plan, and would fail if the rules had a hole in them.
 import ./day { Day, MoverId, TripId }
 import ./loading
-import ./plan { Leg, Plan, Rig, trail }
+import ./plan { Crew, Leg, Plan, trail }
 import ./rules { are_in_a_row, carries, legs_of, role, whereabouts }
 
 // Whatever leg a vehicle is on, somebody who may drive it was standing beside it when it left.
@@ -10,11 +10,11 @@ pub proof fn no_vehicle_drives_itself(plan: Plan, at: Int, vehicle: MoverId) {
   require 0 <= at < plan.legs.size, plan.legs[at].aboard.has(vehicle)
   require role(plan.day, vehicle) is some(:vehicle(_))
 
-  claim plan.legs[at].way is :road(rig)
-    and role(plan.day, rig.driver) is some(:staff(licenses))
+  claim plan.legs[at].way is :road(crew)
+    and role(plan.day, crew.driver) is some(:staff(licenses))
     and licenses.has(vehicle)
     and rules.is_there(
-      whereabouts(plan.day, plan.legs[..at], Int(rig.driver)),
+      whereabouts(plan.day, plan.legs[..at], Int(crew.driver)),
       whereabouts(plan.day, plan.legs[..at], Int(vehicle)).place,
       plan.legs[at].departs,
     )
@@ -113,11 +113,11 @@ pub proof fn nothing_is_left_behind_or_carried_off(
   require role(plan.day, vehicle) is some(:vehicle(_)), id != vehicle
   require are_in_a_row(plan.legs, vehicle, first, second)
 
-  claim plan.legs[first].way is :road(first_rig)
-    and plan.legs[second].way is :road(second_rig)
+  claim plan.legs[first].way is :road(first_crew)
+    and plan.legs[second].way is :road(second_crew)
     and {
-      before = loading.of_drive(plan.day, plan.legs, first, first_rig)
-      after = loading.of_drive(plan.day, plan.legs, second, second_rig)
+      before = loading.of_drive(plan.day, plan.legs, first, first_crew)
+      after = loading.of_drive(plan.day, plan.legs, second, second_crew)
       is_left_aboard = plan.legs[first].aboard.has(id) and not before.getting_off.has(id)
       plan.legs[second].aboard.has(id) == (is_left_aboard or after.getting_on.has(id))
         and not (is_left_aboard and after.getting_on.has(id))
@@ -127,29 +127,29 @@ pub proof fn nothing_is_left_behind_or_carried_off(
 
 // All that's on a vehicle's first drive is listed as getting on, and all on its last as getting
 // off.
-pub proof fn a_vehicle_starts_and_ends_empty(plan: Plan, at: Int, rig: Rig, id: MoverId) {
-  require 0 <= at < plan.legs.size, plan.legs[at].way == :road(rig)
-  require plan.legs[at].aboard.has(id), id != rig.vehicle
+pub proof fn a_vehicle_starts_and_ends_empty(plan: Plan, at: Int, crew: Crew, id: MoverId) {
+  require 0 <= at < plan.legs.size, plan.legs[at].way == :road(crew)
+  require plan.legs[at].aboard.has(id), id != crew.vehicle
 
-  claim loading.of_drive(plan.day, plan.legs, at, rig).getting_on.has(id)
-    or any earlier in 0..at { plan.legs[earlier].aboard.has(rig.vehicle) }
-  claim loading.of_drive(plan.day, plan.legs, at, rig).getting_off.has(id)
-    or any later in at + 1..plan.legs.size { plan.legs[later].aboard.has(rig.vehicle) }
+  claim loading.of_drive(plan.day, plan.legs, at, crew).getting_on.has(id)
+    or any earlier in 0..at { plan.legs[earlier].aboard.has(crew.vehicle) }
+  claim loading.of_drive(plan.day, plan.legs, at, crew).getting_off.has(id)
+    or any later in at + 1..plan.legs.size { plan.legs[later].aboard.has(crew.vehicle) }
 }
 
 // No raft is left on a trailer that's unhitched.
 pub proof fn no_raft_is_left_on_a_trailer(
   plan: Plan,
   at: Int,
-  rig: Rig,
+  crew: Crew,
   trailer: MoverId,
   raft: MoverId,
 ) {
-  require 0 <= at < plan.legs.size, plan.legs[at].way == :road(rig), rig.trailer == trailer
+  require 0 <= at < plan.legs.size, plan.legs[at].way == :road(crew), crew.trailer == trailer
   require plan.legs[at].aboard.has(raft), role(plan.day, raft) is some(:raft)
 
-  claim if loading.of_drive(plan.day, plan.legs, at, rig).getting_off.has(trailer) {
-    loading.of_drive(plan.day, plan.legs, at, rig).getting_off.has(raft)
+  claim if loading.of_drive(plan.day, plan.legs, at, crew).getting_off.has(trailer) {
+    loading.of_drive(plan.day, plan.legs, at, crew).getting_off.has(raft)
   }
 }
 
@@ -182,17 +182,17 @@ pub proof fn no_vehicle_leaves_half_loaded(plan: Plan, vehicle: MoverId, first: 
   require role(plan.day, vehicle) is some(:vehicle(_)),
     are_in_a_row(plan.legs, vehicle, first, second)
 
-  claim plan.legs[first].way is :road(first_rig)
-    and plan.legs[second].way is :road(second_rig)
+  claim plan.legs[first].way is :road(first_crew)
+    and plan.legs[second].way is :road(second_crew)
     and plan.legs[second].departs - plan.legs[first].arrives
       >= rules.stop_length(
         plan.day,
-        first_rig,
-        rules.getting_off(plan.day, plan.legs, first, first_rig),
+        first_crew,
+        rules.getting_off(plan.day, plan.legs, first, first_crew),
       )
         + rules.stop_length(
           plan.day,
-          second_rig,
-          rules.getting_on(plan.day, plan.legs, second, second_rig),
+          second_crew,
+          rules.getting_on(plan.day, plan.legs, second, second_crew),
         )
 }

@@ -4,7 +4,7 @@ import ./busy { Busy }
 import ./clock { Minute }
 import ./day { Day, MoverId }
 import ./loading
-import ./plan { Leg, Plan, Rig, trail }
+import ./plan { Crew, Leg, Plan, trail }
 
 pub fn write(plan: Plan, id: MoverId) -> Text {
   (day, legs) = (plan.day, trail(plan.legs, id))
@@ -77,8 +77,8 @@ fn jobs_before(day: Day, leg: Leg, id: MoverId, needed_at: Minute) -> List<List<
       job(needed_at, briefed_at, place, "Rigging: {trip.name}")
         + job(max(needed_at, briefed_at), leg.departs, place, "Briefing: {trip.name}")
     }
-    :road(rig) =>
-      job(needed_at, leg.departs, place, if id == rig.driver { "Loading" } else { "Getting on" })
+    :road(crew) =>
+      job(needed_at, leg.departs, place, if id == crew.driver { "Loading" } else { "Getting on" })
   }
 }
 
@@ -86,7 +86,7 @@ fn jobs_before(day: Day, leg: Leg, id: MoverId, needed_at: Minute) -> List<List<
 fn jobs_after(day: Day, leg: Leg, id: MoverId, free_at: Minute) -> List<List<Text>> {
   label = match leg.way {
     :river(trip) => "Derigging: {day.trips[trip].name}"
-    :road(rig) => if id == rig.driver { "Unloading" } else { "Getting off" }
+    :road(crew) => if id == crew.driver { "Unloading" } else { "Getting off" }
   }
 
   job(leg.arrives, free_at, day.place_name(leg.to), label)
@@ -98,17 +98,17 @@ fn job(from: Minute, until: Minute, place: Str, label: Str) -> List<List<Text>> 
 }
 
 fn activity(day: Day, leg: Leg, id: MoverId) -> Text {
-  rig = match leg.way {
+  crew = match leg.way {
     :river(trip) => return "On the river: {day.trips[trip].name}"
-    :road(rig) => rig
+    :road(crew) => crew
   }
 
-  if id == rig.driver { return "Drive {rig_name(day, rig)}" }
-  driver = day.movers[rig.driver].name
-  vehicle = day.movers[rig.vehicle].name
+  if id == crew.driver { return "Drive {outfit_name(day, crew)}" }
+  driver = day.movers[crew.driver].name
+  vehicle = day.movers[crew.vehicle].name
   match day.movers[id].role {
     :guest | :staff(_) => "Ride in {vehicle}, driven by {driver}"
-    :raft => "On {rig_name(day, rig)}, driven by {driver}"
+    :raft => "On {outfit_name(day, crew)}, driven by {driver}"
     :vehicle(_) => "Driven by {driver}"
     :trailer(_) => "Behind {vehicle}, driven by {driver}"
   }
@@ -116,11 +116,11 @@ fn activity(day: Day, leg: Leg, id: MoverId) -> Text {
 
 // Tells a driver who and what is aboard when they take over, and gets on and off at each end.
 fn loading_notes(plan: Plan, leg: Leg, id: MoverId) -> List<Text> {
-  :road(rig) = leg.way else return []
-  if rig.driver != id { return [] }
+  :road(crew) = leg.way else return []
+  if crew.driver != id { return [] }
   day = plan.day
   at = plan.legs.find(leg) else panic("an itinerary's legs are the plan's")
-  load = loading.of_drive(day, plan.legs, at, rig)
+  load = loading.of_drive(day, plan.legs, at, crew)
   aboard = names_of(day, load.already_aboard, id)
   (on, off) = (names_of(day, load.getting_on, id), names_of(day, load.getting_off, id))
 
@@ -164,19 +164,19 @@ fn labeled(label: Str, items: [Text], separator: Str = ", ") -> List<Text> {
 
 // Tells a driver who won't be on the vehicle's next drive who will need its keys.
 fn handover(plan: Plan, leg: Leg, id: MoverId, next_leg: Leg?) -> Text? {
-  :road(rig) = leg.way else return none
-  if rig.driver != id { return none }
+  :road(crew) = leg.way else return none
+  if crew.driver != id { return none }
   next_drive =
-    try plan.legs.first_where(each => each.departs >= leg.arrives and each.aboard.has(rig.vehicle))
+    try plan.legs.first_where(each => each.departs >= leg.arrives and each.aboard.has(crew.vehicle))
   if next_leg == next_drive { return none }
-  :road(next_rig) = next_drive.way else panic("a vehicle isn't on a trip")
-  taker = if next_rig.driver == id { "you" } else { plan.day.movers[next_rig.driver].name }
-  "Leave {plan.day.movers[rig.vehicle].name} here, for {taker} at {clock.format(next_drive.departs)}"
+  :road(next_crew) = next_drive.way else panic("a vehicle isn't on a trip")
+  taker = if next_crew.driver == id { "you" } else { plan.day.movers[next_crew.driver].name }
+  "Leave {plan.day.movers[crew.vehicle].name} here, for {taker} at {clock.format(next_drive.departs)}"
 }
 
-pub fn rig_name(day: Day, rig: Rig) -> Text {
-  vehicle = day.movers[rig.vehicle].name
-  if rig.trailer is some(trailer) { "{vehicle} + {day.movers[trailer].name}" } else { vehicle }
+pub fn outfit_name(day: Day, crew: Crew) -> Text {
+  vehicle = day.movers[crew.vehicle].name
+  if crew.trailer is some(trailer) { "{vehicle} + {day.movers[trailer].name}" } else { vehicle }
 }
 
 pub fn route(day: Day, leg: Leg) -> Text {

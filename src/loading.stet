@@ -1,6 +1,6 @@
 // Who and what gets on and off a vehicle at each of its drives.
 import ./day { Day, MoverId }
-import ./plan { Leg, Rig }
+import ./plan { Crew, Leg }
 import ./rules { has_stayed, will_stay }
 
 // Each list is in the order of the day's movers. It can hold the driver and the trailer.
@@ -11,67 +11,67 @@ pub data Loading {
   is_takeover: Bool,  // The driver's own last leg wasn't driving the vehicle's last drive.
 }
 
-// `legs[at]` is the drive, and `rig` is its rig.
-pub fn of_drive(day: Day, legs: [Leg], at: Int, rig: Rig) -> Loading {
-  require 0 <= at < legs.size, legs[at].way == :road(rig), legs[at].aboard.has(rig.vehicle)
+// `legs[at]` is the drive, and `crew` is its crew.
+pub fn of_drive(day: Day, legs: [Leg], at: Int, crew: Crew) -> Loading {
+  require 0 <= at < legs.size, legs[at].way == :road(crew), legs[at].aboard.has(crew.vehicle)
 
   claim every id: MoverId {
     result.already_aboard.has(id)
-      == (id != rig.vehicle and has_stayed(day, legs, rig.vehicle, id, at))
+      == (id != crew.vehicle and has_stayed(day, legs, crew.vehicle, id, at))
   }
 
   claim every id: MoverId {
     result.getting_on.has(id)
       == (legs[at].aboard.has(id)
-        and id != rig.vehicle
-        and not has_stayed(day, legs, rig.vehicle, id, at))
+        and id != crew.vehicle
+        and not has_stayed(day, legs, crew.vehicle, id, at))
   }
 
   claim every id: MoverId {
     result.getting_off.has(id)
       == (legs[at].aboard.has(id)
-        and id != rig.vehicle
-        and not will_stay(day, legs, rig.vehicle, id, at))
+        and id != crew.vehicle
+        and not will_stay(day, legs, crew.vehicle, id, at))
   }
 
-  carried = legs[at].aboard.sorted().filter(id => id != rig.vehicle)
+  carried = legs[at].aboard.sorted().filter(id => id != crew.vehicle)
   prove every id: MoverId {
-    carried.has(id) == (legs[at].aboard.has(id) and id != rig.vehicle)
+    carried.has(id) == (legs[at].aboard.has(id) and id != crew.vehicle)
   }
 
-  already_aboard = carried.filter(id => not gets_on(day, legs, at, rig, id))
+  already_aboard = carried.filter(id => not gets_on(day, legs, at, crew, id))
   prove every id: MoverId {
-    already_aboard.has(id) == (carried.has(id) and has_stayed(day, legs, rig.vehicle, id, at))
+    already_aboard.has(id) == (carried.has(id) and has_stayed(day, legs, crew.vehicle, id, at))
   }
 
-  drives_on = last_leg(legs, at, rig.vehicle) is some(last)
-    and last_leg(legs, at, rig.driver) == last
-    and legs[last].way is :road(last_rig)
-    and last_rig.driver == rig.driver
+  drives_on = last_leg(legs, at, crew.vehicle) is some(last)
+    and last_leg(legs, at, crew.driver) == last
+    and legs[last].way is :road(last_crew)
+    and last_crew.driver == crew.driver
 
   Loading {
     already_aboard,
-    getting_on: carried.filter(id => gets_on(day, legs, at, rig, id)),
-    getting_off: carried.filter(id => gets_off(day, legs, at, rig, id)),
+    getting_on: carried.filter(id => gets_on(day, legs, at, crew, id)),
+    getting_off: carried.filter(id => gets_off(day, legs, at, crew, id)),
     is_takeover: not drives_on,
   }
 }
 
 // Says whether a mover on the drive `legs[at]` has to get on before it.
-pub fn gets_on(day: Day, legs: [Leg], at: Int, rig: Rig, id: MoverId) -> Bool {
-  require 0 <= at < legs.size, legs[at].aboard.has(rig.vehicle)
-  claim result == not has_stayed(day, legs, rig.vehicle, id, at)
+pub fn gets_on(day: Day, legs: [Leg], at: Int, crew: Crew, id: MoverId) -> Bool {
+  require 0 <= at < legs.size, legs[at].aboard.has(crew.vehicle)
+  claim result == not has_stayed(day, legs, crew.vehicle, id, at)
 
-  last = last_leg(legs, at, rig.vehicle) else return true
+  last = last_leg(legs, at, crew.vehicle) else return true
   not stays_on(day, legs, id, last, at)
 }
 
 // Says whether a mover on the drive `legs[at]` has to get off after it.
-pub fn gets_off(day: Day, legs: [Leg], at: Int, rig: Rig, id: MoverId) -> Bool {
-  require 0 <= at < legs.size, legs[at].aboard.has(rig.vehicle)
-  claim result == not will_stay(day, legs, rig.vehicle, id, at)
+pub fn gets_off(day: Day, legs: [Leg], at: Int, crew: Crew, id: MoverId) -> Bool {
+  require 0 <= at < legs.size, legs[at].aboard.has(crew.vehicle)
+  claim result == not will_stay(day, legs, crew.vehicle, id, at)
 
-  next = next_leg(legs, at, rig.vehicle) else return true
+  next = next_leg(legs, at, crew.vehicle) else return true
   not stays_on(day, legs, id, at, next)
 }
 
@@ -81,8 +81,8 @@ fn stays_on(day: Day, legs: [Leg], id: MoverId, first: Int, second: Int) -> Bool
   require 0 <= first < second < legs.size
 
   if day.movers.get(Int(id))?.role is some(:raft)
-      and legs[first].way is :road(rig)
-      and rig.trailer is some(trailer)
+      and legs[first].way is :road(crew)
+      and crew.trailer is some(trailer)
       and not goes_on(legs, trailer, first, second) {
     return false
   }

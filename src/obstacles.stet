@@ -22,8 +22,7 @@ pub fn find(day: Day) -> List<Text> {
   found
 }
 
-// A mover has to make this by road, in any plan. If it's already in the right place, from equals
-// to.
+// A way by road that a mover can't avoid. If it's already in the right place, from equals to.
 data Journey { from: PlaceId, free_at: Minute, to: PlaceId, due_at: Minute, purpose: Text }
 
 fn journeys(day: Day, id: MoverId) -> List<Journey> {

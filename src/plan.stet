@@ -15,8 +15,10 @@ pub data Leg {
   aboard: List<MoverId>,  // All that moves, including the vehicle, its driver and its trailer.
 }
 
-pub type Way = road(Rig) | river(TripId)
-pub data Rig { vehicle: MoverId, driver: MoverId, trailer: MoverId? }
+pub type Way = road(Crew) | river(TripId)
+
+// What makes one drive: its vehicle, its driver, and any trailer that it tows.
+pub data Crew { vehicle: MoverId, driver: MoverId, trailer: MoverId? }
 
 // A day with legs that have passed the check. Only `Plan.checked` can make one.
 pub type Plan { pub readonly day: Day, pub readonly legs: List<Leg> }
@@ -39,9 +41,9 @@ pub fn Plan.checked(take day: Day, take legs: List<Leg>) -> Plan {
 
   for at, leg in legs {
     match leg.way {
-      :road(rig) => {
-        if not has_qualified_driver(day, leg, rig) { fail BrokenRule.unqualified_driver(at) }
-        if not has_room(day, leg, rig) { fail BrokenRule.overloaded(at) }
+      :road(crew) => {
+        if not has_qualified_driver(day, leg, crew) { fail BrokenRule.unqualified_driver(at) }
+        if not has_room(day, leg, crew) { fail BrokenRule.overloaded(at) }
         if not has_time(day, leg) { fail BrokenRule.too_quick(at) }
       }
       :river(trip) => if not is_trip(day, leg, trip) { fail BrokenRule.not_the_trip(at) }
@@ -76,26 +78,26 @@ pub fn trail(legs: [Leg], mover: MoverId) -> List<Leg> {
   legs.filter(leg => leg.aboard.has(mover))
 }
 
-fn has_qualified_driver(day: Day, leg: Leg, rig: Rig) -> Bool {
-  claim result == rules.is_driven(day, leg, rig)
+fn has_qualified_driver(day: Day, leg: Leg, crew: Crew) -> Bool {
+  claim result == rules.is_driven(day, leg, crew)
 
-  :staff(licenses) = day.movers[rig.driver].role else return false
-  leg.aboard.has(rig.driver)
-    and leg.aboard.has(rig.vehicle)
-    and licenses.has(rig.vehicle)
+  :staff(licenses) = day.movers[crew.driver].role else return false
+  leg.aboard.has(crew.driver)
+    and leg.aboard.has(crew.vehicle)
+    and licenses.has(crew.vehicle)
     and leg.aboard.all(id => match day.movers[id].role {
-      :vehicle(_) => id == rig.vehicle
-      :trailer(_) => rig.trailer == id and licenses.has(id)
+      :vehicle(_) => id == crew.vehicle
+      :trailer(_) => crew.trailer == id and licenses.has(id)
       :guest | :staff(_) | :raft => true
     })
 }
 
-fn has_room(day: Day, leg: Leg, rig: Rig) -> Bool {
-  claim result == rules.fits(day, leg, rig)
+fn has_room(day: Day, leg: Leg, crew: Crew) -> Bool {
+  claim result == rules.fits(day, leg, crew)
 
-  :vehicle(vehicle) = day.movers[rig.vehicle].role else return false
+  :vehicle(vehicle) = day.movers[crew.vehicle].role else return false
   var spaces = Int(vehicle.raft_spaces)
-  if rig.trailer is some(trailer) {
+  if crew.trailer is some(trailer) {
     :trailer(trailer_spaces) = day.movers[trailer].role else return false
     if not (leg.aboard.has(trailer) and vehicle.tows.has(trailer)) { return false }
     spaces += trailer_spaces

@@ -1,7 +1,7 @@
 // A day, along with the facts about it that the search looks up all the time.
 import ./day { Day, MoverId, StopMinutes }
 import ./fleet { Outfit }
-import ./plan { Rig }
+import ./plan { Crew }
 import ./roads { PlaceId }
 import ./window { Window }
 
@@ -29,8 +29,8 @@ pub fn Problem.minutes(self, from: PlaceId, to: PlaceId) -> Int {
   @day.map.minutes(from, to) else no_road
 }
 
-pub fn Problem.outfit_of(self, rig: Rig) -> read Outfit {
-  @outfits.first_where(outfit => outfit.vehicle == rig.vehicle and outfit.trailer == rig.trailer)
+pub fn Problem.outfit_of(self, crew: Crew) -> read Outfit {
+  @outfits.first_where(outfit => outfit.vehicle == crew.vehicle and outfit.trailer == crew.trailer)
     else panic("every drive is made with one of the outfits")
 }
 

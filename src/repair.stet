@@ -5,7 +5,7 @@ import random { Rng }
 import ./day { MoverId, Role }
 import ./draft { Draft, Move }
 import ./fleet { Outfit }
-import ./plan { Rig }
+import ./plan { Crew }
 import ./problem { Problem }
 import ./roads { PlaceId }
 import ./stop { Stop }
@@ -55,7 +55,7 @@ pub fn close_gaps(
     }
 
     too_slow.clear()
-    if gap.mover == choice.rig.vehicle { placed.push_unique(gap.mover) }
+    if gap.mover == choice.crew.vehicle { placed.push_unique(gap.mover) }
   }
 }
 
@@ -136,8 +136,8 @@ fn party_of(problem: Problem, draft: Draft, survey: Survey, gap: Stay) -> List<M
 // A drive, and where it stands in the draft's order.
 data Slot { position: Int, from: PlaceId, to: PlaceId, minutes: Int }
 
-// Puts `riders` of the party on a drive that's then made with `rig`.
-data Choice { mover: MoverId, slot: Slot, is_new: Bool, rig: Rig, riders: Int, cost: Int }
+// Puts `riders` of the party on a drive that's then made with `crew`.
+data Choice { mover: MoverId, slot: Slot, is_new: Bool, crew: Crew, riders: Int, cost: Int }
 
 // A choice can lengthen the stops of other drives, which the chooser doesn't see. If that leaves
 // too little time, this takes the choice back and returns false.
@@ -160,22 +160,22 @@ fn try_choice(
 }
 
 fn apply(edit draft: Draft, choice: Choice, party: [MoverId]) {
-  (slot, rig) = (choice.slot, choice.rig)
+  (slot, crew) = (choice.slot, choice.crew)
   if choice.is_new {
     move = Move {
       from: slot.from,
       to: slot.to,
       minutes: slot.minutes,
-      way: :road(rig),
-      aboard: [rig.vehicle, rig.driver],
+      way: :road(crew),
+      aboard: [crew.vehicle, crew.driver],
     }
 
     draft.moves.insert(slot.position, move)
   }
 
   edit drive = draft.moves[slot.position]
-  drive.way = :road(rig)
-  if rig.trailer is some(trailer) { drive.aboard.push_unique(trailer) }
+  drive.way = :road(crew)
+  if crew.trailer is some(trailer) { drive.aboard.push_unique(trailer) }
   for id in party[..choice.riders] { drive.aboard.push_unique(id) }
 }
 
@@ -209,7 +209,7 @@ type Chooser {
 fn Chooser.consider_joining(edit self, edit rng: Rng) {
   for position in @gap.after + 1..@gap.before {
     move = @draft.moves[position]
-    :road(rig) = move.way else continue
+    :road(crew) = move.way else continue
     if not @brings_closer(move) { continue }
     slot = Slot { position, from: move.from, to: move.to, minutes: move.minutes }
     window = @survey.departures[position]
@@ -218,16 +218,16 @@ fn Chooser.consider_joining(edit self, edit rng: Rng) {
     if not offer.window.is_open() { continue }
     offer.cost += @cost_of_sharing(offer, move.aboard)
 
-    @weigh(slot, false, rig, @room(@problem.outfit_of(rig), move.aboard), offer)
-    if rig.trailer is not none or @role() is not :raft | :trailer(_) { continue }
+    @weigh(slot, false, crew, @room(@problem.outfit_of(crew), move.aboard), offer)
+    if crew.trailer is not none or @role() is not :raft | :trailer(_) { continue }
 
     // Hitching a trailer may make room.
     for outfit in @problem.outfits {
-      if outfit.vehicle != rig.vehicle { continue }
+      if outfit.vehicle != crew.vehicle { continue }
       trailer = outfit.trailer else continue
       driver = move.aboard.first_where(id => outfit.drivers.has(id)) else continue
       towing = offer.and_also(@helper_offer(trailer, slot, edit rng))
-      @weigh(slot, false, Rig { ..rig, driver, trailer }, @room(outfit, move.aboard), towing)
+      @weigh(slot, false, Crew { ..crew, driver, trailer }, @room(outfit, move.aboard), towing)
     }
   }
 }
@@ -299,9 +299,9 @@ fn Chooser.consider_new_drive(edit self, slot: Slot, edit rng: Rng) {
 
     if not hauling.window.is_open() { continue }
     for driver in outfit.drivers {
-      rig = Rig { vehicle: outfit.vehicle, driver, trailer: outfit.trailer }
+      crew = Crew { vehicle: outfit.vehicle, driver, trailer: outfit.trailer }
       riders = if driver == @gap.mover { 1 } else { @room(outfit, [driver]) }
-      @weigh(slot, true, rig, riders, hauling.and_also(offers[driver]))
+      @weigh(slot, true, crew, riders, hauling.and_also(offers[driver]))
     }
   }
 }
@@ -313,12 +313,12 @@ fn Chooser.saves_unhitching(self, vehicle: MoverId, trailer: MoverId, slot: Slot
   last >= 0 and @survey.stay_at(trailer, slot.position).after == last
 }
 
-fn Chooser.weigh(edit self, slot: Slot, is_new: Bool, rig: Rig, room: Int, offer: Offer) {
+fn Chooser.weigh(edit self, slot: Slot, is_new: Bool, crew: Crew, room: Int, offer: Offer) {
   if room == 0 or not offer.window.is_open() or not @beats_best(offer.cost) { return }
   riders = min(room, @party_size)
   cost = @cost_of(offer, riders)
   if not @beats_best(cost) { return }
-  choice = Choice { mover: @gap.mover, slot, is_new, rig, riders, cost }
+  choice = Choice { mover: @gap.mover, slot, is_new, crew, riders, cost }
   if @problem.has_stops { @weigh_with_stops(choice, offer) } else { @best = choice }
 }
 
@@ -351,15 +351,15 @@ fn Chooser.weigh_with_stops(edit self, choice: Choice, offer: Offer) {
 
 // Returns when the drive could leave, with the loading and unloading that a choice gives it.
 fn Chooser.window_with_stops(self, choice: Choice) -> Window {
-  (slot, rig, each_takes) = (choice.slot, choice.rig, @problem.day.stop_minutes)
+  (slot, crew, each_takes) = (choice.slot, choice.crew, @problem.day.stop_minutes)
   aboard: [MoverId] = if choice.is_new { [] } else { @draft.moves[slot.position].aboard }
   var loading = Stop {}, unloading = Stop {}, window = free_offer.window
   if not choice.is_new {
     (loading, unloading) = (@survey.loadings[slot.position], @survey.unloadings[slot.position])
   }
 
-  drives = @stay_around(rig.vehicle, choice)
-  new_trailer = if rig.trailer is some(id) and id != @gap.mover and not aboard.has(id) {
+  drives = @stay_around(crew.vehicle, choice)
+  new_trailer = if crew.trailer is some(id) and id != @gap.mover and not aboard.has(id) {
     some(id)
   } else {
     none
@@ -367,7 +367,7 @@ fn Chooser.window_with_stops(self, choice: Choice) -> Window {
 
   for newcomer in [some(@gap.mover), new_trailer] {
     id = newcomer else continue
-    if id == rig.driver { continue }
+    if id == crew.driver { continue }
     (stay, mover) = (@stay_around(id, choice), @problem.day.movers[id])
     count = if id == @gap.mover { choice.riders } else { 1 }
     gets_on = stay.from == slot.from and (stay.after < 0 or stay.after != drives.after)
@@ -381,21 +381,21 @@ fn Chooser.window_with_stops(self, choice: Choice) -> Window {
     }
   }
 
-  var crew = free_offer.window
-  for member in [some(rig.vehicle), some(rig.driver), rig.trailer] {
+  var held = free_offer.window
+  for member in [some(crew.vehicle), some(crew.driver), crew.trailer] {
     if member is some(id) {
-      crew = crew.overlap(@leaving_time(@stay_around(id, choice), slot))
+      held = held.overlap(@leaving_time(@stay_around(id, choice), slot))
     }
   }
 
-  if @role() is :raft { crew = crew.overlap(@leaving_time(@gap, slot)) }
+  if @role() is :raft { held = held.overlap(@leaving_time(@gap, slot)) }
   for id in aboard {
     if @problem.day.movers[id].role is :raft {
-      crew = crew.overlap(@leaving_time(@stay_around(id, choice), slot))
+      held = held.overlap(@leaving_time(@stay_around(id, choice), slot))
     }
   }
 
-  window.overlap(crew.narrowed(loading.minutes(), unloading.minutes()))
+  window.overlap(held.narrowed(loading.minutes(), unloading.minutes()))
 }
 
 // Returns the stay that a mover would have, if it weren't on a choice's drive.

@@ -1,6 +1,6 @@
 // The whole plan, as the office reads it: a summary, the day's legs, and then every itinerary.
 import ./day { Day, MoverId, Role }
-import ./itinerary { duration, idle_since, is_between_trips, period, rig_name, route }
+import ./itinerary { duration, idle_since, is_between_trips, period, outfit_name, route }
 import ./plan { Leg, Plan, trail }
 
 pub fn write(plan: Plan) -> Text {
@@ -79,8 +79,8 @@ pub fn delay_of(plan: Plan, id: MoverId) -> Delay {
 
 fn describe(day: Day, leg: Leg) -> Text {
   (title, driver) = match leg.way {
-    :road(rig) =>
-      ("{rig_name(day, rig)}, driven by {day.movers[rig.driver].name}", some(rig.driver))
+    :road(crew) =>
+      ("{outfit_name(day, crew)}, driven by {day.movers[crew.driver].name}", some(crew.driver))
     :river(trip) => ("on the river, {day.trips[trip].name}", none)
   }
 

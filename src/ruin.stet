@@ -2,7 +2,7 @@
 import random { Rng }
 import ./day { MoverId }
 import ./draft { Draft, Move }
-import ./plan { Rig }
+import ./plan { Crew }
 import ./problem { Problem }
 import ./survey { Survey }
 
@@ -71,20 +71,20 @@ fn run_of_drives(
 // Takes a mover off a drive, along with the other guests or rafts if it's one of those. Returns
 // false if the drive can't go without it.
 pub fn take_off(problem: Problem, edit drive: Move, mover: MoverId) -> Bool {
-  :road(rig) = drive.way else panic("nobody is taken off a trip")
+  :road(crew) = drive.way else panic("nobody is taken off a trip")
   role = problem.day.movers[mover].role
   match role {
     :vehicle(_) => return false
     :guest | :raft => drive.aboard.retain(id => problem.day.movers[id].role != role)
     :trailer(_) => {
-      drive.way = :road(Rig { ..rig, trailer: none })
+      drive.way = :road(Crew { ..crew, trailer: none })
       drive.aboard.retain(id => id != mover and problem.day.movers[id].role is not :raft)
     }
     :staff(_) => {
-      if rig.driver == mover {
-        drivers = problem.outfit_of(rig).drivers
+      if crew.driver == mover {
+        drivers = problem.outfit_of(crew).drivers
         driver = drive.aboard.first_where(id => id != mover and drivers.has(id)) else return false
-        drive.way = :road(Rig { ..rig, driver })
+        drive.way = :road(Crew { ..crew, driver })
       }
 
       drive.aboard.retain(id => id != mover)
@@ -117,7 +117,7 @@ fn release_passengers(problem: Problem, edit draft: Draft, edit survey: Survey) 
 // Returns false at the end of a journey, which is a trip, an end of the day or a turn at the wheel.
 fn drop_passenger(edit draft: Draft, position: Int, mover: MoverId) -> Bool {
   edit move = draft.moves.get(position) else return false
-  if move.way is :road(rig) and rig.driver != mover {
+  if move.way is :road(crew) and crew.driver != mover {
     move.aboard.retain(id => id != mover)
     return true
   }

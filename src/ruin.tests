@@ -12,7 +12,7 @@ test "a drive outlives its driver only if another aboard may take the wheel" {
     problem = Problem(load(one_trip, [(`"name": "Gift"`, `"name": "Gift", ` + licenses)]))
     var drive = copy draft_of(one_trip_legs(problem.day)).moves[0]
     expect take_off(problem, edit drive, mover(problem.day, "Dube")) == may_tow
-    expect (drive.way is :road(rig) and rig.driver == mover(problem.day, "Gift")) == may_tow
+    expect (drive.way is :road(crew) and crew.driver == mover(problem.day, "Gift")) == may_tow
   }
 }
 

@@ -1,7 +1,7 @@
 // The rules in NOTES.md, stated for the prover. None of this runs. plan.stet has the check that
 // does, and is proved to agree with it, so keep the two apart.
 import ./day { Day, MoverId, Role, Trip, TripId }
-import ./plan { Leg, Rig }
+import ./plan { Crew, Leg }
 import ./roads { PlaceId, can_drive }
 
 pub spec fn all_kept(day: Day, legs: [Leg]) -> Bool {
@@ -17,7 +17,7 @@ pub spec fn has_a_plan(day: Day) -> Bool {
 
 pub spec fn is_allowed(day: Day, leg: Leg) -> Bool {
   match leg.way {
-    :road(rig) => is_driven(day, leg, rig) and fits(day, leg, rig) and takes_its_time(day, leg)
+    :road(crew) => is_driven(day, leg, crew) and fits(day, leg, crew) and takes_its_time(day, leg)
     :river(trip) => is_as_booked(day, leg, trip)
   }
 }
@@ -25,23 +25,23 @@ pub spec fn is_allowed(day: Day, leg: Leg) -> Bool {
 pub spec fn role(day: Day, id: MoverId) -> Role? { day.movers.get(Int(id))?.role }
 
 // The driver is aboard, and is licensed for each vehicle and trailer that moves. Those are the
-// rig's.
-pub spec fn is_driven(day: Day, leg: Leg, rig: Rig) -> Bool {
-  role(day, rig.driver) is some(:staff(licenses))
-    and leg.aboard.has(rig.driver)
-    and leg.aboard.has(rig.vehicle)
-    and licenses.has(rig.vehicle)
+// crew's.
+pub spec fn is_driven(day: Day, leg: Leg, crew: Crew) -> Bool {
+  role(day, crew.driver) is some(:staff(licenses))
+    and leg.aboard.has(crew.driver)
+    and leg.aboard.has(crew.vehicle)
+    and licenses.has(crew.vehicle)
     and every id in leg.aboard {
-      (if role(day, id) is some(:vehicle(_)) { id == rig.vehicle })
-        and (if role(day, id) is some(:trailer(_)) { rig.trailer == id and licenses.has(id) })
+      (if role(day, id) is some(:vehicle(_)) { id == crew.vehicle })
+        and (if role(day, id) is some(:trailer(_)) { crew.trailer == id and licenses.has(id) })
     }
 }
 
-pub spec fn fits(day: Day, leg: Leg, rig: Rig) -> Bool {
-  some(:vehicle(vehicle)) = role(day, rig.vehicle) else return false
+pub spec fn fits(day: Day, leg: Leg, crew: Crew) -> Bool {
+  some(:vehicle(vehicle)) = role(day, crew.vehicle) else return false
   people = leg.aboard.count(id => role(day, id) is some(:guest | :staff(_)))
   rafts = leg.aboard.count(id => role(day, id) is some(:raft))
-  people <= vehicle.seats and match rig.trailer {
+  people <= vehicle.seats and match crew.trailer {
     none => rafts <= vehicle.raft_spaces
     some(trailer) => role(day, trailer) is some(:trailer(spaces))
       and leg.aboard.has(trailer)
@@ -53,9 +53,9 @@ pub spec fn fits(day: Day, leg: Leg, rig: Rig) -> Bool {
 // Some drive that keeps the rules on drivers, seats and spaces has this mover aboard.
 pub spec fn can_go_by_road(day: Day, id: MoverId) -> Bool {
   Int(id) < day.movers.size and any leg: Leg {
-    leg.way is :road(rig)
-      and is_driven(day, leg, rig)
-      and fits(day, leg, rig)
+    leg.way is :road(crew)
+      and is_driven(day, leg, crew)
+      and fits(day, leg, crew)
       and leg.aboard.has(id)
   }
 }
@@ -140,8 +140,8 @@ pub spec fn stays_aboard(
   are_in_a_row(legs, vehicle, first, second)
     and are_in_a_row(legs, mover, first, second)
     and if role(day, mover) is some(:raft)
-        and legs[first].way is :road(rig)
-        and rig.trailer is some(trailer) {
+        and legs[first].way is :road(crew)
+        and crew.trailer is some(trailer) {
           are_in_a_row(legs, trailer, first, second)
         }
 }
@@ -184,7 +184,7 @@ pub spec fn busy_from(day: Day, legs: [Leg], at: Int, id: MoverId) -> Int {
     } else {
       0
     }
-    :road(rig) => legs[at].departs - share_of_stop(day, rig, id, getting_on(day, legs, at, rig))
+    :road(crew) => legs[at].departs - share_of_stop(day, crew, id, getting_on(day, legs, at, crew))
   }
 }
 
@@ -198,38 +198,38 @@ pub spec fn busy_until(day: Day, legs: [Leg], at: Int, id: MoverId) -> Int {
     } else {
       0
     }
-    :road(rig) => legs[at].arrives + share_of_stop(day, rig, id, getting_off(day, legs, at, rig))
+    :road(crew) => legs[at].arrives + share_of_stop(day, crew, id, getting_off(day, legs, at, crew))
   }
 }
 
-pub spec fn getting_on(day: Day, legs: [Leg], at: Int, rig: Rig) -> [MoverId] {
+pub spec fn getting_on(day: Day, legs: [Leg], at: Int, crew: Crew) -> [MoverId] {
   require 0 <= at < legs.size
 
-  legs[at].aboard.filter(id => not has_stayed(day, legs, rig.vehicle, id, at))
+  legs[at].aboard.filter(id => not has_stayed(day, legs, crew.vehicle, id, at))
 }
 
-pub spec fn getting_off(day: Day, legs: [Leg], at: Int, rig: Rig) -> [MoverId] {
+pub spec fn getting_off(day: Day, legs: [Leg], at: Int, crew: Crew) -> [MoverId] {
   require 0 <= at < legs.size
 
-  legs[at].aboard.filter(id => not will_stay(day, legs, rig.vehicle, id, at))
+  legs[at].aboard.filter(id => not will_stay(day, legs, crew.vehicle, id, at))
 }
 
 // The minutes that one mover on a drive gives to a stop at which `moved` get on, or get off.
-pub spec fn share_of_stop(day: Day, rig: Rig, id: MoverId, moved: [MoverId]) -> Int {
-  if not is_passenger(day, rig, id) { return stop_length(day, rig, moved) }
+pub spec fn share_of_stop(day: Day, crew: Crew, id: MoverId, moved: [MoverId]) -> Int {
+  if not is_passenger(day, crew, id) { return stop_length(day, crew, moved) }
   if moved.has(id) { day.stop_minutes.people } else { 0 }
 }
 
-pub spec fn stop_length(day: Day, rig: Rig, moved: [MoverId]) -> Int {
-  has_people = moved.any(each => is_passenger(day, rig, each))
-  has_trailer = rig.trailer is some(trailer) and moved.has(trailer)
+pub spec fn stop_length(day: Day, crew: Crew, moved: [MoverId]) -> Int {
+  has_people = moved.any(each => is_passenger(day, crew, each))
+  has_trailer = crew.trailer is some(trailer) and moved.has(trailer)
   day.stop_minutes.raft * moved.count(each => role(day, each) is some(:raft))
     + (if has_people { day.stop_minutes.people } else { 0 })
     + (if has_trailer { day.stop_minutes.trailer } else { 0 })
 }
 
-pub spec fn is_passenger(day: Day, rig: Rig, id: MoverId) -> Bool {
-  role(day, id) is some(:guest | :staff(_)) and id != rig.driver
+pub spec fn is_passenger(day: Day, crew: Crew, id: MoverId) -> Bool {
+  role(day, id) is some(:guest | :staff(_)) and id != crew.driver
 }
 
 // Guests have no part in the rigging or the derigging.

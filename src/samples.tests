@@ -3,7 +3,7 @@ import ./clock
 import ./day { Day, MoverId, TripId }
 import ./day_file
 import ./draft { Draft, Move }
-import ./plan { Leg, Rig }
+import ./plan { Crew, Leg }
 import ./roads { PlaceId }
 
 // One trip, with a driver who stays on land.
@@ -64,7 +64,7 @@ pub fn drive(day: Day, route: Str, aboard: Str) -> Leg {
     from: place(day, words[1]),
     arrives: clock.parse(words[2]) else panic("not a time"),
     to: place(day, words[3]),
-    way: :road(Rig { vehicle: ids[0], driver: ids[1], trailer }),
+    way: :road(Crew { vehicle: ids[0], driver: ids[1], trailer }),
     aboard: ids,
   }
 }

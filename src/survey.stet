@@ -128,10 +128,10 @@ fn Survey.follow_trails(edit self, problem: Problem, moves: [Move]) {
 fn Survey.is_set_down(self, problem: Problem, moves: [Move], stay: Stay) -> Bool {
   if stay.from != stay.to { return false }
   if stay.before == moves.size { return true }
-  some(:road(rig)) = moves.get(stay.after)?.way else return true
-  if @stay_at(rig.vehicle, stay.after + 1).before != stay.before { return true }
+  some(:road(crew)) = moves.get(stay.after)?.way else return true
+  if @stay_at(crew.vehicle, stay.after + 1).before != stay.before { return true }
   problem.day.movers[stay.mover].role is :raft
-    and rig.trailer is some(trailer)
+    and crew.trailer is some(trailer)
     and @is_set_down(problem, moves, @stay_at(trailer, stay.after + 1))
 }
 
@@ -143,12 +143,12 @@ fn Survey.count_stops(edit self, problem: Problem, moves: [Move]) {
     for at in 0..@stays[id].size {
       stay = @stays[id][at]
       if mover.role is :vehicle(_) or not @is_set_down(problem, moves, stay) { continue }
-      if moves.get(stay.after)?.way is some(:road(rig)) and rig.driver != id {
+      if moves.get(stay.after)?.way is some(:road(crew)) and crew.driver != id {
         @unloadings[stay.after].add(problem.day.stop_minutes, mover.role)
         if mover.is_person() { @stays[id][at].held = problem.day.stop_minutes.people }
       }
 
-      if moves.get(stay.before)?.way is some(:road(rig)) and rig.driver != id {
+      if moves.get(stay.before)?.way is some(:road(crew)) and crew.driver != id {
         @loadings[stay.before].add(problem.day.stop_minutes, mover.role)
         if mover.is_person() { @stays[id][at].needed = problem.day.stop_minutes.people }
       }
@@ -164,7 +164,7 @@ fn Survey.allow_time(edit self, problem: Problem, moves: [Move]) {
       match moves.get(stay.after)?.way {
         some(:river(trip)) =>
           stay.held = problem.day.trips[trip].free_at(mover.role) - problem.day.trips[trip].lands
-        some(:road(rig)) => if rig.driver == id or not mover.is_person() {
+        some(:road(crew)) => if crew.driver == id or not mover.is_person() {
           stay.held = @unloadings[stay.after].minutes()
         }
         none => {}
@@ -173,7 +173,7 @@ fn Survey.allow_time(edit self, problem: Problem, moves: [Move]) {
       match moves.get(stay.before)?.way {
         some(:river(trip)) => stay.needed =
           problem.day.trips[trip].launches - problem.day.trips[trip].due_at(mover.role)
-        some(:road(rig)) => if rig.driver == id or not mover.is_person() {
+        some(:road(crew)) => if crew.driver == id or not mover.is_person() {
           stay.needed = @loadings[stay.before].minutes()
         }
         none => {}

@@ -2,7 +2,7 @@ import random { Rng }
 import ./clock
 import ./day { Day, Mover, StopMinutes, Trip, TripId, Vehicle }
 import ./itinerary
-import ./plan { Plan, Rig, trail }
+import ./plan { Crew, Plan, trail }
 import ./repair
 import ./roads { PlaceId, Road, RoadMap }
 import ./ruin
@@ -93,7 +93,7 @@ fn Sketch.add_mover(edit self, take role: Role, start: PlaceId, overnight: Place
 fn Sketch.add_drive(edit self, from: PlaceId, to: PlaceId, departs: Int) {
   vehicle = @add_mover(:vehicle(Vehicle { seats: 99, raft_spaces: 0, tows: [] }), from, to)
   driver = @add_mover(:staff([vehicle]), from, to)
-  way = plan.Way.road(Rig { vehicle, driver, trailer: none })
+  way = plan.Way.road(Crew { vehicle, driver, trailer: none })
   @legs.push(Leg { from, to, departs, arrives: departs + 10, way, aboard: [vehicle, driver] })
 }
 

@@ -196,8 +196,8 @@ def check_drive(known, times, leg, vehicle, aboard):
 
     licenses, truck, trailers = known[driver][1], known[vehicle][1], of_kind("trailers")
     assert vehicle in licenses.get("drives", []), f"{driver} may not drive {where}"
-    rig = " + ".join([vehicle] + trailers)
-    assert len(trailers) <= 1 and aboard[driver] == f"Drive {rig}", f"{where} has other trailers"
+    outfit = " + ".join([vehicle] + trailers)
+    assert len(trailers) <= 1 and aboard[driver] == f"Drive {outfit}", f"{where} has other trailers"
     assert all(name in licenses.get("tows", []) and name in truck.get("tows", []) for name in trailers)
     assert len(of_kind("staff", "guests")) <= truck["seats"], f"{where} has too many people"
     spaces = sum(known[name][1].get("raft_spaces", 0) for name in [vehicle] + trailers)
@@ -205,7 +205,7 @@ def check_drive(known, times, leg, vehicle, aboard):
 
     wording = {
         "staff": f"Ride in {vehicle}, driven", "guests": f"Ride in {vehicle}, driven", "vehicles": "Driven",
-        "trailers": f"Behind {vehicle}, driven", "rafts": f"On {rig}, driven",
+        "trailers": f"Behind {vehicle}, driven", "rafts": f"On {outfit}, driven",
     }
     for name, activity in aboard.items():
         assert name == driver or activity == f"{wording[known[name][0]]} by {driver}", f"{name}: {activity}"
@@ -368,9 +368,9 @@ def check_day_list(known, lines, drives, afloat):
         if match := re.fullmatch(r"(\S+)  (.+?): (.+)", line):
             listed.append((read_leg(match[1], match[2]), match[3], []))
             load = Load([], [], [])
-            if rig := re.fullmatch(r"(.+?)(?: \+ (.+))?, driven by .+", match[3]):
-                loads[listed[-1][0], rig[1]] = load
-                load.trailers.extend([rig[2]] if rig[2] else [])
+            if outfit := re.fullmatch(r"(.+?)(?: \+ (.+))?, driven by .+", match[3]):
+                loads[listed[-1][0], outfit[1]] = load
+                load.trailers.extend([outfit[2]] if outfit[2] else [])
         else:
             match = re.fullmatch(r" +(\w+): (.+)", line)
             assert match and listed, f"the day has the stray line {line!r}"
