@@ -1,7 +1,9 @@
 // Times of day, to the minute.
 
+pub const day_minutes = 24 * 60
+
 // Minutes since the midnight that starts the day.
-pub type Minute = Int where 0 <= it <= 24 * 60
+pub type Minute = Int where 0 <= it <= day_minutes
 
 // Reads a time such as "7:05" or "07:05". The midnight that ends the day is "24:00".
 pub fn parse(text: Str) -> Minute? {

@@ -1,5 +1,5 @@
 // The day that has to be planned: who and what there is, and which trips run.
-import ./clock { Minute }
+import ./clock { Minute, day_minutes }
 import ./roads { PlaceId, RoadMap }
 
 pub data Day {
@@ -54,10 +54,14 @@ pub data Trip {
   rigging: Allowance = 0,
   briefing: Allowance = 0,
   derigging: Allowance = 0,
-} where from < to, launches < lands, rigging + briefing <= launches, lands + derigging <= 24 * 60
+}
+  where from < to,
+    launches < lands,
+    rigging + briefing <= launches,
+    lands + derigging <= day_minutes
 
 // The minutes that are allowed for a job.
-pub type Allowance = Int where 0 <= it <= 24 * 60
+pub type Allowance = Int where 0 <= it <= day_minutes
 
 // When someone or something on the trip has to be at its first landing.
 pub fn Trip.due_at(self, role: Role) -> Minute {

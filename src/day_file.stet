@@ -257,7 +257,9 @@ fn Reader.read_trip(self, entry: TripEntry) -> Trip {
     fail mistake(name, "its rigging or briefing would begin before 00:00")
   }
 
-  if lands + derigging > 24 * 60 { fail mistake(name, "its derigging would end after 24:00") }
+  if lands + derigging > clock.day_minutes {
+    fail mistake(name, "its derigging would end after 24:00")
+  }
 
   aboard = @look_up(name, entry.people, :person) + @look_up(name, entry.rafts, :raft)
   if rigging + derigging > 0 and not aboard.any(id => @movers[Int(id)].role is :staff(_)) {

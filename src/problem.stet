@@ -1,4 +1,5 @@
 // A day, along with the facts about it that the search looks up all the time.
+import ./clock { day_minutes }
 import ./day { Day, MoverId, StopMinutes }
 import ./fleet { Outfit }
 import ./plan { Crew }
@@ -6,7 +7,7 @@ import ./roads { PlaceId }
 import ./window { Window }
 
 // The search treats a missing road as one that takes longer than the whole day.
-const no_road = 2 * 24 * 60
+const no_road = 2 * day_minutes
 
 pub data Problem {
   day: Day,

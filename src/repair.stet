@@ -11,7 +11,7 @@ import ./roads { PlaceId }
 import ./stop { Stop }
 import ./survey { Stay, Survey }
 import ./timetable
-import ./window { Window }
+import ./window { Window, all_day }
 
 // Works until no gap can be closed, or until it seems to be going round in circles. With
 // `max_moves`, only a finished draft of that size is of use, so it stops as soon as it can't get
@@ -183,7 +183,7 @@ fn apply(edit draft: Draft, choice: Choice, party: [MoverId]) {
 // gaps, and how much strain they were under already.
 data Offer { window: Window, cost: Int = 0, old_strain: Int = 0 }
 
-const free_offer = Offer { window: Window.between(0, 24 * 60) }
+const free_offer = Offer { window: all_day }
 
 fn Offer.and_also(self, other: Offer) -> Offer {
   Offer {
@@ -353,7 +353,7 @@ fn Chooser.weigh_with_stops(edit self, choice: Choice, offer: Offer) {
 fn Chooser.window_with_stops(self, choice: Choice) -> Window {
   (slot, crew, each_takes) = (choice.slot, choice.crew, @problem.day.stop_minutes)
   aboard: [MoverId] = if choice.is_new { [] } else { @draft.moves[slot.position].aboard }
-  var loading = Stop {}, unloading = Stop {}, window = free_offer.window
+  var loading = Stop {}, unloading = Stop {}, window = all_day
   if not choice.is_new {
     (loading, unloading) = (@survey.loadings[slot.position], @survey.unloadings[slot.position])
   }
@@ -381,7 +381,7 @@ fn Chooser.window_with_stops(self, choice: Choice) -> Window {
     }
   }
 
-  var held = free_offer.window
+  var held = all_day
   for member in [some(crew.vehicle), some(crew.driver), crew.trailer] {
     if member is some(id) {
       held = held.overlap(@leaving_time(@stay_around(id, choice), slot))

@@ -1,10 +1,12 @@
 // The places on the map, and the quickest drive between any two of them.
+import ./clock { day_minutes }
+
 part proofs/roads
 
 pub type PlaceId = index of RoadMap.names
 
 // A road has to be driven within one day.
-pub type RoadMinutes = Int where 1 <= it <= 24 * 60
+pub type RoadMinutes = Int where 1 <= it <= day_minutes
 
 // One direction of a road.
 pub data Road { from: PlaceId, to: PlaceId, minutes: RoadMinutes }

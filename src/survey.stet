@@ -5,7 +5,7 @@ import ./draft { Draft, Move }
 import ./problem { Problem }
 import ./roads { PlaceId }
 import ./stop { Stop }
-import ./window { Window }
+import ./window { Window, all_day }
 
 // The time that a mover has between two of its moves, which are given by their positions. It's a
 // *gap* if the first leaves the mover at one place and the second needs it at another. Time is
@@ -195,7 +195,7 @@ fn Survey.find_departures(edit self, problem: Problem, moves: [Move]) {
   for move in moves {
     @departures.push(match move.way {
       :river(id) => Window.between(problem.day.trips[id].launches, problem.day.trips[id].launches)
-      :road(_) => Window.between(0, 24 * 60)
+      :road(_) => all_day
     })
   }
 

@@ -1,4 +1,5 @@
 // When something can happen, in minutes since midnight.
+import ./clock { day_minutes }
 
 // Outside `earliest..=latest` a rule breaks. Outside `wanted_from..=wanted_by` a guest loses time.
 // Either range may be empty.
@@ -7,6 +8,8 @@ pub data Window { earliest: Int, latest: Int, wanted_from: Int, wanted_by: Int }
 pub fn Window.between(earliest: Int, latest: Int) -> Window {
   Window { earliest, latest, wanted_from: earliest, wanted_by: latest }
 }
+
+pub const all_day = Window.between(0, day_minutes)
 
 // Opens when `first` does, and closes when `last` does.
 pub fn Window.spanning(first: Window, last: Window) -> Window {
