@@ -355,7 +355,8 @@ fn Chooser.window_with_stops(self, choice: Choice) -> Window {
   aboard: [MoverId] = if choice.is_new { [] } else { @draft.moves[slot.position].aboard }
   var loading = Stop {}, unloading = Stop {}, window = all_day
   if not choice.is_new {
-    (loading, unloading) = (@survey.loadings[slot.position], @survey.unloadings[slot.position])
+    stops = @survey.stops[slot.position]
+    (loading, unloading) = (stops.departure, stops.arrival)
   }
 
   drives = @stay_around(crew.vehicle, choice)

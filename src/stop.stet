@@ -16,3 +16,15 @@ pub fn Stop.add(edit self, each_takes: StopMinutes, role: Role, count: Int = 1) 
     :vehicle(_) => {}
   }
 }
+
+pub type End = departure | arrival
+
+// A drive's loading and its unloading.
+pub data Stops { departure: Stop = Stop {}, arrival: Stop = Stop {} }
+
+pub fn Stops.at(self, end: End) -> edit Stop {
+  match end {
+    :departure => @departure
+    :arrival => @arrival
+  }
+}

@@ -1,10 +1,10 @@
 // Works out what follows from a draft's order: where each mover is between its moves, where its
 // trail has a gap, and when each move can leave.
-import ./day { MoverId }
+import ./day { Day, MoverId }
 import ./draft { Draft, Move }
 import ./problem { Problem }
 import ./roads { PlaceId }
-import ./stop { Stop }
+import ./stop { End, Stops }
 import ./window { Window, all_day }
 
 // The time that a mover has between two of its moves, which are given by their positions. It's a
@@ -16,8 +16,16 @@ pub data Stay {
   before: Int,  // and this is the number of moves at its end.
   from: PlaceId,
   to: PlaceId,
-  held: Int = 0,    // The first move keeps the mover busy for this long after it arrives,
-  needed: Int = 0,  // and the second needs it this long before it leaves.
+
+  // These are only worked out if the day has allowances, and aren't in the copies in `Survey.gaps`.
+  is_set_down: Bool = false,  // The mover is sure to be off any vehicle.
+  held: Int = 0,              // The first move keeps the mover busy for this long after it arrives,
+  needed: Int = 0,            // and the second needs it this long before it leaves.
+}
+
+// Returns the position of the move whose arrival begins a stay, or whose departure ends it.
+fn Stay.move_with(self, end: End) -> Int {
+  if end is :arrival { @after } else { @before }
 }
 
 // Move `later` leaves at least `minutes` after move `earlier` does.
@@ -30,9 +38,7 @@ pub type Survey {
   pub readonly departures: List<Window> = [],  // One for each move.
   first_links: List<Int> = [],                 // Where the links to each move begin.
 
-  // These have one for each move too, if the day has allowances.
-  pub readonly loadings: List<Stop> = [],
-  pub readonly unloadings: List<Stop> = [],
+  pub readonly stops: List<Stops> = [],  // One for each move, if the day has allowances.
 }
 
 pub fn Survey.new(problem: Problem, draft: Draft) -> Survey {
@@ -46,7 +52,7 @@ pub fn Survey.update(edit self, problem: Problem, draft: Draft) {
   @follow_trails(problem, draft.moves)
   if problem.has_allowances {
     @count_stops(problem, draft.moves)
-    @allow_time(problem, draft.moves)
+    @hold_movers(problem, draft.moves)
   }
 
   @find_departures(problem, draft.moves)
@@ -98,20 +104,27 @@ fn Survey.follow_trails(edit self, problem: Problem, moves: [Move]) {
     @first_links.push(@links.size)
     for id in move.aboard {
       edit stays = @stays[id]
-      open = stays[stays.size - 1]
-      stays[stays.size - 1] = Stay { ..open, before: position, to: move.from }
-      stays.push(Stay { ..open, after: position, from: move.to })
+      edit open = stays[stays.size - 1]
+      (last_move, left_at, overnight) = (open.after, open.from, open.to)
+      (open.before, open.to) = (position, move.from)
+      stays.push(Stay {
+        mover: id,
+        after: position,
+        before: moves.size,
+        from: move.to,
+        to: overnight,
+      })
 
       // Those who travel together share a link.
-      if open.after < 0
+      if last_move < 0
           or (@links.last() is some(link)
-            and link.earlier == open.after
+            and link.earlier == last_move
             and link.later == position) {
         continue
       }
 
-      minutes = moves[open.after].minutes + problem.minutes(open.from, move.from)
-      @links.push(Link { earlier: open.after, later: position, minutes })
+      minutes = moves[last_move].minutes + problem.minutes(left_at, move.from)
+      @links.push(Link { earlier: last_move, later: position, minutes })
     }
   }
 
@@ -125,69 +138,77 @@ fn Survey.follow_trails(edit self, problem: Problem, moves: [Move]) {
 // Says whether a mover is sure to be off any vehicle during a stay. One with a gap may yet be given
 // the vehicle's next drive, so it gets the benefit of the doubt. Otherwise a plan that has just
 // enough time could seem late while it's half built.
-fn Survey.is_set_down(self, problem: Problem, moves: [Move], stay: Stay) -> Bool {
+fn Survey.is_surely_off(self, problem: Problem, moves: [Move], stay: Stay) -> Bool {
   if stay.from != stay.to { return false }
   if stay.before == moves.size { return true }
   some(:road(crew)) = moves.get(stay.after)?.way else return true
   if @stay_at(crew.vehicle, stay.after + 1).before != stay.before { return true }
   problem.day.movers[stay.mover].role is :raft
     and crew.trailer is some(trailer)
-    and @is_set_down(problem, moves, @stay_at(trailer, stay.after + 1))
+    and @is_surely_off(problem, moves, @stay_at(trailer, stay.after + 1))
 }
 
-// Also gives each passenger who gets on or off their minutes for it.
+// Whoever is set down gets off the drive before their stay, and on to the one after it.
 fn Survey.count_stops(edit self, problem: Problem, moves: [Move]) {
-  @loadings = List.filled(moves.size, Stop {})
-  @unloadings = List.filled(moves.size, Stop {})
+  @stops.clear()
+  @stops.grow_to(moves.size, Stops {})
   for id: MoverId, mover in problem.day.movers {
+    if mover.role is :vehicle(_) { continue }
     for at in 0..@stays[id].size {
       stay = @stays[id][at]
-      if mover.role is :vehicle(_) or not @is_set_down(problem, moves, stay) { continue }
-      if moves.get(stay.after)?.way is some(:road(crew)) and crew.driver != id {
-        @unloadings[stay.after].add(problem.day.stop_minutes, mover.role)
-        if mover.is_person() { @stays[id][at].held = problem.day.stop_minutes.people }
-      }
+      if not @is_surely_off(problem, moves, stay) { continue }
+      @stays[id][at].is_set_down = true
+      @count_in(problem.day, moves, stay, :arrival)
+      @count_in(problem.day, moves, stay, :departure)
+    }
+  }
+}
 
-      if moves.get(stay.before)?.way is some(:road(crew)) and crew.driver != id {
-        @loadings[stay.before].add(problem.day.stop_minutes, mover.role)
-        if mover.is_person() { @stays[id][at].needed = problem.day.stop_minutes.people }
+fn Survey.count_in(edit self, day: Day, moves: [Move], stay: Stay, end: End) {
+  position = stay.move_with(end)
+  if moves.get(position)?.way is some(:road(crew)) and crew.driver != stay.mover {
+    @stops[position].at(end).add(day.stop_minutes, day.movers[stay.mover].role)
+  }
+}
+
+// Sets every stay's `held` and `needed`, and lengthens its link to match.
+fn Survey.hold_movers(edit self, problem: Problem, moves: [Move]) {
+  for id: MoverId, _ in problem.day.movers {
+    for edit stay in @stays[id] {
+      stay.held = minutes_held(problem.day, moves, @stops, stay, :arrival)
+      stay.needed = minutes_held(problem.day, moves, @stops, stay, :departure)
+      if stay.held + stay.needed > 0 and stay.after >= 0 and stay.before < moves.size {
+        lengthen_link(edit @links[@first_links[stay.before]..], problem, moves, stay)
       }
     }
   }
 }
 
-// Holds each mover for its trips' jobs, and all but the passengers for the whole of each stop. Then
-// lengthens the links to match.
-fn Survey.allow_time(edit self, problem: Problem, moves: [Move]) {
-  for id: MoverId, mover in problem.day.movers {
-    for edit stay in @stays[id] {
-      match moves.get(stay.after)?.way {
-        some(:river(trip)) =>
-          stay.held = problem.day.trips[trip].free_at(mover.role) - problem.day.trips[trip].lands
-        some(:road(crew)) => if crew.driver == id or not mover.is_person() {
-          stay.held = @unloadings[stay.after].minutes()
-        }
-        none => {}
-      }
-
-      match moves.get(stay.before)?.way {
-        some(:river(trip)) => stay.needed =
-          problem.day.trips[trip].launches - problem.day.trips[trip].due_at(mover.role)
-        some(:road(crew)) => if crew.driver == id or not mover.is_person() {
-          stay.needed = @loadings[stay.before].minutes()
-        }
-        none => {}
-      }
-
-      if stay.held + stay.needed == 0 or stay.after < 0 or stay.before == moves.size { continue }
-      edit link = @links[@first_links[stay.before]..].first_where(
-        each => each.earlier == stay.after
-      ) else panic("a stay between two moves has a link")
-      crossing = problem.minutes(stay.from, stay.to)
-      link.minutes =
-        max(link.minutes, moves[stay.after].minutes + stay.held + crossing + stay.needed)
+// What holds whom, at one end of a stay. A trip holds each for their own jobs. A drive holds a
+// passenger only to get on or off, and its crew and its rafts for the whole of the stop.
+fn minutes_held(day: Day, moves: [Move], stops: [Stops], stay: Stay, end: End) -> Int {
+  (position, mover) = (stay.move_with(end), day.movers[stay.mover])
+  move = moves.get(position) else return 0
+  match move.way {
+    :river(id) => match end {
+      :departure => day.trips[id].launches - day.trips[id].due_at(mover.role)
+      :arrival => day.trips[id].free_at(mover.role) - day.trips[id].lands
     }
+    :road(crew) if mover.is_person() and stay.mover != crew.driver => if stay.is_set_down {
+      day.stop_minutes.people
+    } else {
+      0
+    }
+    :road(_) => stops[position].at(end).minutes()
   }
+}
+
+// `links` begins with those to the move that ends the stay.
+fn lengthen_link(edit links: [Link], problem: Problem, moves: [Move], stay: Stay) {
+  edit link = links.first_where(each => each.earlier == stay.after)
+    else panic("a stay between two moves has a link")
+  crossing = problem.minutes(stay.from, stay.to)
+  link.minutes = max(link.minutes, moves[stay.after].minutes + stay.held + crossing + stay.needed)
 }
 
 fn Survey.find_departures(edit self, problem: Problem, moves: [Move]) {

@@ -43,8 +43,8 @@ fn with_stops() -> Problem {
 test "each drive's window allows for its stops" {
   problem = with_stops()
   survey = Survey(problem, draft_of(one_trip_legs(problem.day)))
-  expect survey.loadings.map(stop => stop.minutes()) == [23, 3, 0, 0, 13, 0]
-  expect survey.unloadings.map(stop => stop.minutes()) == [0, 13, 0, 0, 3, 23]
+  expect survey.stops.map(stops => stops.departure.minutes()) == [23, 3, 0, 0, 13, 0]
+  expect survey.stops.map(stops => stops.arrival.minutes()) == [0, 13, 0, 0, 3, 23]
   expect survey.departures.map(window => (window.earliest, window.latest))
     == [(383, 494), (396, 507), (540, 540), (429, 1001), (733, 1094), (806, 1167)]
 }
@@ -53,10 +53,10 @@ test "a trailer with a gap isn't unhitched yet, but one that stays behind is" {
   problem = with_stops()
   var legs = one_trip_legs(problem.day)
   towing = replace(edit legs[3], drive(problem.day, "09:00 Top 09:20 Hotel", "Truck Dube"))
-  expect Survey(problem, draft_of(legs)).unloadings[1].minutes() == 13
+  expect Survey(problem, draft_of(legs)).stops[1].arrival.minutes() == 13
 
   legs.insert(4, drive(problem.day, "09:20 Hotel 09:40 Top", "Truck Dube"))
   legs.insert(5, towing)
   survey = Survey(problem, draft_of(legs))
-  expect (survey.unloadings[1].minutes(), survey.loadings[5].minutes()) == (23, 10)
+  expect (survey.stops[1].arrival.minutes(), survey.stops[5].departure.minutes()) == (23, 10)
 }
