@@ -2,8 +2,7 @@
 // adding one. A new drive takes a vehicle and a driver out of their way, which opens gaps for them,
 // and closing those is how trucks come to be left at landings and their drivers fetched.
 //
-// This file chooses the next gap, and changes the draft. Its parts find the best way to close a
-// gap.
+// This file chooses the next gap and changes the draft. Its parts find the best way to close it.
 import random { Rng }
 import ./day { MoverId, Role }
 import ./draft { Draft, Move }
@@ -11,7 +10,7 @@ import ./fleet { Outfit }
 import ./plan { Crew }
 import ./problem { Problem }
 import ./roads { PlaceId }
-import ./stop { Stop }
+import ./stop { Stops }
 import ./survey { Stay, Survey }
 import ./timetable
 import ./window { Window, all_day }

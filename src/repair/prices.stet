@@ -18,16 +18,13 @@ fn Offer.and_also(self, other: Offer) -> Offer {
 
 fn Chooser.offer(self, id: MoverId, slot: Slot, edit rng: Rng) -> Offer {
   stay = @survey.stay_at(id, slot.position)
-  free_time = @survey.free_time(@problem, @draft, stay)
+  free_time = @free_time(stay)
   role = @problem.day.movers[id].role
 
   // The cheapest way to fetch a driver who has left a truck is always to drive that truck back.
   is_undoing = stay.from == stay.to and id != @gap.mover and @placed.has(id)
   Offer {
-    window: free_time.narrowed(
-      @problem.minutes(stay.from, slot.from),
-      slot.minutes + @problem.minutes(slot.to, stay.to),
-    ),
+    window: @leaving_time(stay, free_time, slot),
     cost: @gap_cost(role, stay.from, slot.from)
       + @gap_cost(role, slot.to, stay.to)
       - @gap_cost(role, stay.from, stay.to)
@@ -42,9 +39,11 @@ fn Chooser.helper_offer(self, id: MoverId, slot: Slot, edit rng: Rng) -> Offer {
   if id == @gap.mover { free_offer } else { @offer(id, slot, edit rng) }
 }
 
-// Returns when a drive could leave, for a mover to make it during one of its stays.
-fn Chooser.leaving_time(self, stay: Stay, slot: Slot) -> Window {
-  @survey.free_time(@problem, @draft, stay).narrowed(
+fn Chooser.free_time(self, stay: Stay) -> Window { @survey.free_time(@problem, @draft, stay) }
+
+// Returns when a drive could leave, for a mover to make it in the free time of one of its stays.
+fn Chooser.leaving_time(self, stay: Stay, free_time: Window, slot: Slot) -> Window {
+  free_time.narrowed(
     @problem.minutes(stay.from, slot.from),
     slot.minutes + @problem.minutes(slot.to, stay.to),
   )
