@@ -20,10 +20,17 @@ const last_temperature = 100.0
 // A repair that needs more extra drives than this is hardly ever an improvement.
 const spare_moves = 10
 
-// A search that can't close its last gap fills up with drives that go round in circles. So it
-// starts afresh after this many rounds for each trip, and again each time that the count has
+// A search that can't close its last gap fills up with drives that go round in circles. So it may
+// start afresh after this many rounds for each trip, and again each time that the count has
 // doubled.
 const first_patience = 10
+
+// A search only starts afresh on a day whose stops, rigging, briefings or derigging take time.
+//
+// If this were always true, it would only change the searches that still have a gap when their
+// patience runs out. That breaks no rule, but a few days would get other plans, and
+// test/same_plans.py would fail. Nobody has measured which are better.
+fn may_start_afresh(problem: Problem) -> Bool { problem.has_allowances }
 
 // Returns the best draft that it saw. The day must have no obstacles.
 pub fn search(problem: Problem, rounds: Int, edit rng: Rng) -> Outcome {
@@ -35,8 +42,7 @@ pub fn search(problem: Problem, rounds: Int, edit rng: Rng) -> Outcome {
   var weights = SideTable<MoverId, Int>.filled(problem.day.movers, 1)
   var patience = first_patience * (problem.day.trips.size + 1)
   for round in 0..rounds {
-    // Days without allowances have to keep the plans that they've always had.
-    if problem.has_allowances and round == patience and not current.gaps.is_empty() {
+    if may_start_afresh(problem) and round == patience and not current.gaps.is_empty() {
       current = outcome_of(problem, start, Survey(problem, start))
       patience *= 2
     }

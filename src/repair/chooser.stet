@@ -32,7 +32,9 @@ fn Chooser.consider_joining(edit self, edit rng: Rng) {
     var offer =
       Offer { window, old_strain: window.strain() }.and_also(@offer(@gap.mover, slot, edit rng))
     if not offer.window.is_open() { continue }
-    offer.cost += @cost_of_sharing(offer, move.aboard)
+    if @strain_cost(offer) > 0 and @counts_every_guest(move.aboard) {
+      offer.cost += @others_strain_cost(offer, move.aboard)
+    }
 
     @weigh(slot, false, crew, @room(@problem.outfit_of(crew), move.aboard), offer)
     if crew.trailer is not none or @role() is not :raft | :trailer(_) { continue }

@@ -64,21 +64,26 @@ fn Chooser.cost_of(self, offer: Offer, riders: Int) -> Int {
   offer.cost + left_behind + @strain_cost(offer)
 }
 
+// Prices the minutes that a choice makes some guest lose. Every choice pays this once, however many
+// guests it holds up.
 fn Chooser.strain_cost(self, offer: Offer) -> Int {
   @taste.strain * max(offer.window.strain() - offer.old_strain, 0)
 }
 
-// Strain is priced as if it fell on one guest, but sharing a ride may hold up a whole vanload. This
-// prices it for the others too. It's only for rides with a waiting transfer, since days without one
-// have to keep the plans that they've always had.
-fn Chooser.cost_of_sharing(self, offer: Offer, aboard: [MoverId]) -> Int {
-  (day, each_costs) = (@problem.day, @strain_cost(offer))
-  if each_costs == 0 { return 0 }
-  if day.waits_from(@gap.mover) is none and aboard.all(id => day.waits_from(id) is none) {
-    return 0
-  }
+// Joining a drive pays for its strain once for each guest, if one of them is a transfer who is
+// waiting from their own earliest time. That keeps a vanload from being held up for one guest.
+//
+// If this were always true, joining would cost more wherever it holds up a trip's guests, and less
+// where no guest is aboard. That breaks no rule, but most days with several trips would get other
+// plans, and test/same_plans.py would fail. Nobody has measured which are better.
+fn Chooser.counts_every_guest(self, aboard: [MoverId]) -> Bool {
+  day = @problem.day
+  day.waits_from(@gap.mover) is not none or aboard.any(id => day.waits_from(id) is not none)
+}
 
-  guests = aboard.count(id => day.movers[id].role is :guest)
+// The strain on all the guests but the one that `strain_cost` counts.
+fn Chooser.others_strain_cost(self, offer: Offer, aboard: [MoverId]) -> Int {
+  guests = aboard.count(id => @problem.day.movers[id].role is :guest)
     + if @role() is :guest { @party_size } else { 0 }
-  each_costs * (guests - 1)
+  @strain_cost(offer) * (guests - 1)
 }
