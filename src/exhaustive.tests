@@ -2,9 +2,9 @@
 // written from the rules, and calls none of the program's code.
 import random
 import ./clock
-import ./itinerary
 import ./planner
 import ./samples { load, mover }
+import ./schedule
 
 // Time passes in ticks of ten minutes. The one trip goes from Top to Bottom, and takes two.
 const places: List<Text> = ["Top", "Bottom", "Base"]
@@ -311,7 +311,7 @@ fn planned_outing(tiny: Tiny) -> Int? {
     return none
   }
 
-  times = itinerary.times_shown(plan, mover(plan.day, "Ann"))
+  times = schedule.steps(plan, mover(plan.day, "Ann")).map(step => step.busy)
   times[times.size - 1].until - times[0].from
 }
 

@@ -1,70 +1,44 @@
 // One mover's day, written out for whoever has to follow it.
 import unicode
-import ./busy { Busy }
 import ./clock { Minute }
 import ./day { Day, MoverId }
 import ./loading
-import ./plan { Crew, Leg, Plan, trail }
+import ./plan { Crew, Leg, Plan }
+import ./schedule { Pause }
 
 pub fn write(plan: Plan, id: MoverId) -> Text {
-  (day, legs) = (plan.day, trail(plan.legs, id))
+  (day, steps) = (plan.day, schedule.steps(plan, id))
   mover = day.movers[id]
-  times = times_shown(plan, id)
   var rows = List<List<Text>>()
-  for at, leg in legs {
-    (since, until) = (idle_since(day, id, times, at), times[at].from)
-    if since < until {
-      action = match mover.role {
-        :guest if is_between_trips(legs, at) => "Break {duration(until - since)}"
-        :guest | :staff(_) => "Wait {duration(until - since)}"
-        :raft | :vehicle(_) | :trailer(_) => "Stays here"
-      }
-
-      rows.push([period(since, until), day.place_name(leg.from), action])
+  for step in steps {
+    leg = step.leg
+    if step.pause is some(pause) {
+      rows.push([period(pause.from, pause.until), day.place_name(leg.from), pause_label(pause)])
     }
 
-    rows.extend(jobs_before(day, leg, id, times[at].from))
+    rows.extend(jobs_before(day, leg, id, step.busy.from))
     rows.push([period(leg.departs, leg.arrives), route(day, leg), activity(day, leg, id)])
-    for note in loading_notes(plan, leg, id) { rows.push(["", "", note]) }
-    if handover(plan, leg, id, legs.get(at + 1)) is some(note) { rows.push(["", "", note]) }
-    rows.extend(jobs_after(day, leg, id, times[at].until))
+    if leg.way is :road(crew) and crew.driver == id {
+      for note in loading_notes(plan, step.position, crew) { rows.push(["", "", note]) }
+      if leave_note(plan, step.position, crew) is some(note) { rows.push(["", "", note]) }
+    }
+
+    rows.extend(jobs_after(day, leg, id, step.busy.until))
   }
 
   rows.push([
-    if legs.is_empty() { "All day" } else { "Overnight" },
+    if steps.is_empty() { "All day" } else { "Overnight" },
     day.place_name(mover.overnight),
   ])
   "{mover.name}\n{indented(unicode.format_table(rows, []))}"
 }
 
-// Returns the time that each leg of a mover's trail takes up on its page. A thing's page only shows
-// when it moves.
-pub fn times_shown(plan: Plan, id: MoverId) -> List<Busy> {
-  var times = List<Busy>()
-  for at, leg in plan.legs {
-    if not leg.aboard.has(id) { continue }
-    times.push(
-      if plan.day.movers[id].is_person() {
-        busy.on_leg(plan.day, plan.legs, at, id)
-      } else {
-        Busy { from: leg.departs, until: leg.arrives }
-      }
-    )
+fn pause_label(pause: Pause) -> Text {
+  match pause.kind {
+    :waiting => "Wait {duration(pause.minutes())}"
+    :on_break => "Break {duration(pause.minutes())}"
+    :parked => "Stays here"
   }
-
-  times
-}
-
-// Returns when the pause before a mover's leg begins. It lasts until `times[at].from`, and may be
-// empty.
-pub fn idle_since(day: Day, id: MoverId, times: [Busy], at: Int) -> Int {
-  if at > 0 { times[at - 1].until } else { day.waits_from(id) else times[0].from }
-}
-
-// Says whether the stop just before `legs[at]` comes after one mover's first trip and before their
-// last. For a guest, that's a break and not a wait.
-pub fn is_between_trips(legs: [Leg], at: Int) -> Bool {
-  legs[..at].any(leg => leg.way is :river(_)) and legs[at..].any(leg => leg.way is :river(_))
 }
 
 // The rows from when someone is needed for a leg until it leaves.
@@ -115,14 +89,12 @@ fn activity(day: Day, leg: Leg, id: MoverId) -> Text {
 }
 
 // Tells a driver who and what is aboard when they take over, and gets on and off at each end.
-fn loading_notes(plan: Plan, leg: Leg, id: MoverId) -> List<Text> {
-  :road(crew) = leg.way else return []
-  if crew.driver != id { return [] }
-  day = plan.day
-  at = plan.legs.find(leg) else panic("an itinerary's legs are the plan's")
-  load = loading.of_drive(day, plan.legs, at, crew)
-  aboard = names_of(day, load.already_aboard, id)
-  (on, off) = (names_of(day, load.getting_on, id), names_of(day, load.getting_off, id))
+fn loading_notes(plan: Plan, position: Int, crew: Crew) -> List<Text> {
+  (day, leg) = (plan.day, plan.legs[position])
+  load = loading.of_drive(day, plan.legs, position, crew)
+  aboard = names_of(day, load.already_aboard, crew.driver)
+  on = names_of(day, load.getting_on, crew.driver)
+  off = names_of(day, load.getting_off, crew.driver)
 
   var notes = List<Text>()
   if load.is_takeover {
@@ -162,16 +134,14 @@ fn labeled(label: Str, items: [Text], separator: Str = ", ") -> List<Text> {
   if items.is_empty() { [] } else { ["{label} {items.join(separator)}"] }
 }
 
-// Tells a driver who won't be on the vehicle's next drive who will need its keys.
-fn handover(plan: Plan, leg: Leg, id: MoverId, next_leg: Leg?) -> Text? {
-  :road(crew) = leg.way else return none
-  if crew.driver != id { return none }
-  next_drive =
-    try plan.legs.first_where(each => each.departs >= leg.arrives and each.aboard.has(crew.vehicle))
-  if next_leg == next_drive { return none }
+// Tells a driver who parts from a vehicle who will need its keys, and when. That may be the same
+// driver, back from somewhere else.
+fn leave_note(plan: Plan, position: Int, crew: Crew) -> Text? {
+  next_drive = plan.legs[try loading.left_for(plan.legs, position, crew)]
   :road(next_crew) = next_drive.way else panic("a vehicle isn't on a trip")
-  taker = if next_crew.driver == id { "you" } else { plan.day.movers[next_crew.driver].name }
-  "Leave {plan.day.movers[crew.vehicle].name} here, for {taker} at {clock.format(next_drive.departs)}"
+  day = plan.day
+  taker = if next_crew.driver == crew.driver { "you" } else { day.movers[next_crew.driver].name }
+  "Leave {day.movers[crew.vehicle].name} here, for {taker} at {clock.format(next_drive.departs)}"
 }
 
 pub fn outfit_name(day: Day, crew: Crew) -> Text {

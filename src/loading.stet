@@ -57,6 +57,15 @@ pub fn of_drive(day: Day, legs: [Leg], at: Int, crew: Crew) -> Loading {
   }
 }
 
+// Returns the position of the vehicle's next drive after `legs[at]`, unless it has none or that's
+// its driver's own next leg too.
+pub fn left_for(legs: [Leg], at: Int, crew: Crew) -> Int? {
+  require 0 <= at < legs.size
+
+  next = try next_leg(legs, at, crew.vehicle)
+  if goes_on(legs, crew.driver, at, next) { none } else { next }
+}
+
 // Says whether a mover on the drive `legs[at]` has to get on before it.
 pub fn gets_on(day: Day, legs: [Leg], at: Int, crew: Crew, id: MoverId) -> Bool {
   require 0 <= at < legs.size, legs[at].aboard.has(crew.vehicle)

@@ -1,7 +1,8 @@
 // The whole plan, as the office reads it: a summary, the day's legs, and then every itinerary.
 import ./day { Day, MoverId, Role }
-import ./itinerary { duration, idle_since, is_between_trips, period, outfit_name, route }
+import ./itinerary { duration, outfit_name, period, route }
 import ./plan { Leg, Plan, trail }
+import ./schedule
 
 pub fn write(plan: Plan) -> Text {
   var sections: List<Text> = [summary(plan)]
@@ -59,14 +60,13 @@ fn tally(label: Str, minutes: [Int]) -> Text {
 pub data Delay { waiting: Int = 0, detours: Int = 0 }
 
 pub fn delay_of(plan: Plan, id: MoverId) -> Delay {
-  (legs, times) = (trail(plan.legs, id), itinerary.times_shown(plan, id))
+  steps = schedule.steps(plan, id)
   var delay = Delay {}
-  for at, time in times {
-    if not is_between_trips(legs, at) {
-      delay.waiting += time.from - idle_since(plan.day, id, times, at)
-    }
+  for step in steps {
+    if step.pause is some(pause) and pause.kind is :waiting { delay.waiting += pause.minutes() }
   }
 
+  legs = steps.map(step => step.leg)
   for drives in legs.split_where(leg => leg.way is :river(_)) {
     if drives.is_empty() { continue }
     quickest = plan.day.map.minutes(drives[0].from, drives[drives.size - 1].to)

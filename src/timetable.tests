@@ -7,6 +7,7 @@ import ./repair
 import ./roads { PlaceId, Road, RoadMap }
 import ./ruin
 import ./samples { draft_of, drive, load, one_trip, one_trip_legs }
+import ./schedule
 
 test "guests are fetched just in time, and taken home at once" {
   problem = Problem(load(one_trip))
@@ -162,7 +163,7 @@ fn made_up_day(seed: Int, is_timed: Bool) -> Sketch {
 fn burden(plan: Plan) -> (Int, Int, Int) {
   var guests = 0, staff = 0
   for id: MoverId, mover in plan.day.movers {
-    times = itinerary.times_shown(plan, id)
+    times = schedule.steps(plan, id).map(step => step.busy)
     is_transfer = mover.role is :guest and mover.start != source and mover.overnight != mouth
     since: Int = if is_transfer and mover.has_own_earliest { mover.earliest } else { times[0].from }
     minutes = times[times.size - 1].until - since
