@@ -1,7 +1,7 @@
 """Follows a printed plan as its readers would, and checks it against the day's file.
 
-This is written from the rules in NOTES.md, and shares nothing with the program. Every line of the
-plan has to be accounted for.
+This is written from the rules in README.md and NOTES.md, and shares nothing with the program. Every
+line of the plan has to be accounted for.
 """
 import re
 from collections import defaultdict, namedtuple
@@ -19,6 +19,13 @@ Job = namedtuple("Job", "begins ends place label")
 JOBS_BEFORE = ("Rigging: ", "Briefing: ", "Loading", "Getting on")
 JOBS_AFTER = ("Derigging: ", "Unloading", "Getting off")
 
+# A Step, with when its jobs or else its leg begin and end. Those count for a thing too, whose page has no jobs.
+Stint = namedtuple("Stint", "step begins ends")
+
+# What an "At" line can say to do with people, with rafts and with a trailer, at each end of a drive.
+GETTING_ON = ("pick up", "load", "hitch")
+GETTING_OFF = ("drop off", "unload", "unhitch")
+
 # The names that "The day" lists for a drive, in its order and without the driver.
 Load = namedtuple("Load", "people rafts trailers")
 
@@ -26,8 +33,8 @@ Load = namedtuple("Load", "people rafts trailers")
 Delay = namedtuple("Delay", "waiting breaks detours")
 
 
-class Outcome(namedtuple("Outcome", "delays driving")):
-    """Each guest's Delay, by name, and the minutes of driving."""
+class Outcome(namedtuple("Outcome", "delays driving stints")):
+    """Each guest's Delay by name, the minutes of driving, and everyone's and everything's Stints by name."""
 
     def lost(self):
         return sum(delay.waiting + delay.breaks + delay.detours for delay in self.delays.values())
@@ -100,13 +107,12 @@ def check(day, output):
         check_notes(name, trails, loads)
         if known[name][0] == "vehicles":
             obey_pages(name, known, trails, loads)
-    for name in known:
-        check_jobs(name, day, known, trails)
+    stints = {name: check_jobs(name, day, known, trails) for name in known}
 
     delays = {name: delay_of(pages[name], trails[name], times) for name in known if known[name][0] == "guests"}
     driving = sum(leg.arrives - leg.departs for leg, _ in drives)
     assert summary == summary_of(day, drives, driving, delays, trails), f"the summary is wrong: {summary}"
-    return Outcome(delays, driving)
+    return Outcome(delays, driving, stints)
 
 
 def split(output, known):
@@ -255,9 +261,10 @@ def loading_notes(last_step, step, vehicle, trails, loads):
 
 def check_jobs(name, day, known, trails):
     """Each job that needs someone or something gets its full time, within their hours and apart from
-    all else that they do. A person's page shows just those jobs."""
+    all else that they do. A person's page shows just those jobs. Returns a Stint for each leg."""
     kind, entry = known[name]
     time = minutes(entry.get("earliest", day.get("starts", "00:00")))
+    stints = []
     for step in trails[name]:
         if step.activity.startswith(RIVER):
             jobs = trip_jobs(day, kind, step)
@@ -265,10 +272,13 @@ def check_jobs(name, day, known, trails):
             jobs = drive_jobs(day, name, kind, step, trails)
         jobs = [job for job in jobs if job.begins < job.ends]
         assert step.jobs == (jobs if kind in ["staff", "guests"] else []), f"{name} has {step.jobs} in place of {jobs}"
-        for begins, ends, *_ in sorted(jobs + [step.leg]):
+        periods = sorted(jobs + [step.leg])
+        for begins, ends, *_ in periods:
             assert time <= begins, f"{name} isn't free at {clock(begins)}"
             time = ends
+        stints.append(Stint(step, periods[0][0], time))
     assert time <= minutes(entry.get("latest", day.get("ends", "24:00"))), f"{name} works late"
+    return stints
 
 
 def trip_jobs(day, kind, step):
@@ -281,28 +291,33 @@ def trip_jobs(day, kind, step):
     return [briefing] if kind == "guests" else [rigging, briefing, derigging]
 
 
+def orders_at(step, place, verbs):
+    """Reads a driver's "At" line for a place. Returns each of its parts that has one of these verbs, in
+    order, as the verb and its names."""
+    lines = [note.removeprefix(f"At {place}: ") for note in step.notes if note.startswith(f"At {place}: ")]
+    parts = [re.fullmatch(f"({'|'.join(verbs)}) (.+)", part) for line in lines for part in line.split("; ")]
+    return [(part[1], part[2].split(", ")) for part in parts if part]
+
+
 def drive_jobs(day, name, kind, step, trails):
     """Times the "At" lines on the page of the drive's driver."""
     takes = {"people": 0, "raft": 0, "trailer": 0} | day.get("stop_minutes", {})
     is_driving = step.activity.startswith("Drive ")
     driver = name if is_driving else re.split("[Dd]riven by ", step.activity)[1]
-    [notes] = [each.notes for each in trails[driver] if each.leg == step.leg]
+    [driving] = [each for each in trails[driver] if each.leg == step.leg]
     is_passenger = kind in ["staff", "guests"] and not is_driving
 
-    def length(place, people_verb, raft_verb, trailer_verb):
-        line = "; ".join(note.removeprefix(f"At {place}: ") for note in notes if note.startswith(f"At {place}: "))
-        people, rafts, trailers = [
-            [each for part in line.split("; ") if part.startswith(f"{verb} ") for each in part[len(verb) + 1:].split(", ")]
-            for verb in [people_verb, raft_verb, trailer_verb]
-        ]
+    def length(place, verbs):
+        orders = orders_at(driving, place, verbs)
+        people, rafts, trailers = [[each for said, names in orders if said == verb for each in names] for verb in verbs]
         if is_passenger:
             return takes["people"] * (name in people)
         return takes["people"] * bool(people) + takes["raft"] * len(rafts) + takes["trailer"] * bool(trailers)
 
     departs, arrives, start, end = step.leg
     return [
-        Job(departs - length(start, "pick up", "load", "hitch"), departs, start, "Getting on" if is_passenger else "Loading"),
-        Job(arrives, arrives + length(end, "drop off", "unload", "unhitch"), end, "Getting off" if is_passenger else "Unloading"),
+        Job(departs - length(start, GETTING_ON), departs, start, "Getting on" if is_passenger else "Loading"),
+        Job(arrives, arrives + length(end, GETTING_OFF), end, "Getting off" if is_passenger else "Unloading"),
     ]
 
 
@@ -313,15 +328,12 @@ def obey_pages(vehicle, known, trails, loads):
     aboard = set()
 
     def obey(step, place, verbs):
-        for note in step.notes:
-            for part in note.removeprefix(f"At {place}: ").split("; ") if note.startswith(f"At {place}: ") else []:
-                if match := re.fullmatch(f"({verbs}) (.+)", part):
-                    names = set(match[2].split(", "))
-                    is_boarding = match[1] in ["hitch", "load", "pick up"]
-                    assert not names & aboard if is_boarding else names <= aboard, f"{vehicle} can't {part}"
-                    aboard.symmetric_difference_update(names)
-                    if match[1] == "unhitch":
-                        assert all(known[name][0] != "rafts" for name in aboard), f"a raft may be left on {names}"
+        for verb, listed in orders_at(step, place, verbs):
+            names = set(listed)
+            assert not names & aboard if verb in GETTING_ON else names <= aboard, f"{vehicle} can't {verb} {listed}"
+            aboard.symmetric_difference_update(names)
+            if verb == "unhitch":
+                assert all(known[name][0] != "rafts" for name in aboard), f"a raft may be left on {names}"
 
     drives = trails[vehicle]
     for drive, next_drive in zip(drives, drives[1:] + [None]):
@@ -334,12 +346,12 @@ def obey_pages(vehicle, known, trails, loads):
                 found = {name for name in aboard - {driver} if known[name][0] != "trailers"}
                 assert set(note.removeprefix("Already aboard: ").split(", ")) == found, f"{driver} finds {found}"
         aboard.add(driver)
-        obey(own[at], drive.leg.start, "hitch|load|pick up")
+        obey(own[at], drive.leg.start, GETTING_ON)
         listed = {driver}.union(*loads[drive.leg, vehicle])
         assert aboard == listed, f"{vehicle} leaves on {drive.leg} with {aboard} in place of {listed}"
 
         # A driver gets out unless their own next row is in this vehicle, on its next drive.
-        obey(own[at], drive.leg.end, "drop off|unload|unhitch")
+        obey(own[at], drive.leg.end, GETTING_OFF)
         if not (next_drive and is_on(own[at + 1], next_drive.leg, vehicle)):
             aboard.remove(driver)
     assert not aboard, f"{vehicle} ends the day with {aboard}"

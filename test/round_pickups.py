@@ -11,27 +11,21 @@ import days
 import replay
 from program import run
 
-# One leg of a page. `key` is a trip's name, or a vehicle and which of its drives this is. The page's owner
-# is busy from `begins` to `ends`.
-Stint = namedtuple("Stint", "key step begins ends")
+# A replay.Stint with a `key`, which is a trip's name, or a vehicle and which of its drives this is. So a leg
+# has the same key on every page, however its time changes.
+KeyedStint = namedtuple("KeyedStint", "key step begins ends")
 
 
 def stints_of(day, output):
-    replay.check(day, output)
-    known = replay.everyone(day)
-    pages = replay.split(output, known)[2]
-    trails = {name: replay.follow(name, kind, entry, pages[name], day) for name, (kind, entry) in known.items()}
+    stints, known = replay.check(day, output).stints, replay.everyone(day)
 
-    def stint(name, kind, step):
+    def key(name, step):
         if step.activity.startswith(replay.RIVER):
-            key, jobs = (step.activity, None), replay.trip_jobs(day, kind, step)
-        else:
-            vehicle = name if kind == "vehicles" else replay.vehicle_of(step.activity)
-            key = vehicle, [each.leg for each in trails[vehicle]].index(step.leg)
-            jobs = replay.drive_jobs(day, name, kind, step, trails)
-        return Stint(key, step, jobs[0].begins, max(jobs[-1].ends, step.leg.arrives))
+            return step.activity, None
+        vehicle = name if known[name][0] == "vehicles" else replay.vehicle_of(step.activity)
+        return vehicle, [each.step.leg for each in stints[vehicle]].index(step.leg)
 
-    return {name: [stint(name, kind, step) for step in trails[name]] for name, (kind, _) in known.items()}
+    return {name: [KeyedStint(key(name, each.step), *each) for each in own] for name, own in stints.items()}
 
 
 def is_drive(key):
@@ -39,7 +33,7 @@ def is_drive(key):
 
 
 def move_back(day, stints, pickups):
-    """Rounds these pickups as the ticket says, a minute at a time. Returns how much earlier each leg is,
+    """Rounds these pickups as README.md says, a minute at a time. Returns how much earlier each leg is,
     or None if that moves a trip or starts someone before their hours."""
     earlier, before = Counter(), None
     while earlier != before:

@@ -31,7 +31,7 @@ for make in [days.airport_day, days.airport_groups_day]:
     for seed in range(100):
         label, day = f"{make.__name__} {seed}", make(seed)
         outcome, best = plan(label, day, effort=10), least_price(day, day["guests"], minutes(day["starts"]))
-        assert price(outcome.lost(), outcome.driving) == best, f"{label}: {outcome} doesn't cost {best}"
+        assert price(outcome.lost(), outcome.driving) == best, f"{label}: {outcome.delays} and {outcome.driving} min of driving don't cost {best}"
 
 # No guest need lose a minute on these, and one may lose a minute only to save four minutes of driving.
 for trips in [2, 3]:
