@@ -37,7 +37,11 @@ class Outcome(namedtuple("Outcome", "delays driving stints")):
     """Each guest's Delay by name, the minutes of driving, and everyone's and everything's Stints by name."""
 
     def lost(self):
-        return sum(delay.waiting + delay.breaks + delay.detours for delay in self.delays.values())
+        """The guests' waits and detours. Their breaks cost a plan nothing."""
+        return sum(delay.waiting + delay.detours for delay in self.delays.values())
+
+    def breaks(self):
+        return sum(delay.breaks for delay in self.delays.values())
 
 
 def minutes(text):

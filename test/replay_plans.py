@@ -21,7 +21,7 @@ planted = [
     plan(f"planted day {seed} of size {size}", days.planted_day(seed, size), effort=1)
     for size, count in [(2, 40), (3, 20), (5, 4)] for seed in range(count)
 ]
-expect_at_most("planted days", planted, lost=3700, driving=5500)
+expect_at_most("planted days", planted, lost_or_on_break=3700, driving=5500)
 
 # A plan's quality varies by luck, and many small days even that out.
 small_days = [(seed, trips) for trips in [2, 3] for seed in range(1, 11)]
@@ -30,10 +30,10 @@ ordinary = [
     plan(f"ordinary day {seed} of {trips} trips", days.ordinary_day(seed, trips), effort=1)
     for seed, trips in [(0, 2), (0, 4), (0, 8)] + small_days
 ]
-expect_at_most("ordinary days", ordinary, lost=2600, driving=19500)
+expect_at_most("ordinary days", ordinary, lost_or_on_break=2600, driving=19500)
 
 afloat = [
     plan(f"day {seed} of {trips} trips with every driver afloat", days.afloat_day(seed, trips), effort)
     for effort, chosen in [(3, [(0, 2), (0, 3), (0, 6)]), (1, small_days)] for seed, trips in chosen
 ]
-expect_at_most("days with every driver afloat", afloat, lost=8500, driving=21000)
+expect_at_most("days with every driver afloat", afloat, lost_or_on_break=8500, driving=21000)

@@ -1,12 +1,16 @@
 #!/usr/bin/env python3
-"""A day without allowances has to get the plan that it got before there were any.
+"""Guards the very plans that some days get, by digests of what's printed. That shows two things:
 
-The digests are of the summary and "The day", as the last build without allowances printed them.
+- A time of 0, or a `round_pickups` of 1, is the same as leaving it out. Both spellings of a day have to
+  match one digest.
+- No change to the search gives these days other plans unnoticed, even ones that are as good. The other
+  scripts would pass those. Dropping the condition of `counts_every_guest` in src/repair/prices.stet, or of
+  `may_start_afresh` in src/search.stet, is such a change.
 
-Likewise, a day that doesn't round its pickups has to get all that the last build without rounding printed.
+A digest doesn't say that a plan is right or good. Replace one only when its days are meant to get other plans.
 
-Neither build named the guests on no trip or drive, so that line is left to the replay. They also
-judged a guest's rides between trips in another way, so no day here has such a ride.
+The digests don't cover a guest who is driven between two trips, a transfer with their own `earliest`, or the
+summary's line on guests with no trip or drive. The replay checks that line.
 """
 import hashlib
 import re
@@ -47,6 +51,7 @@ def digest_of(outputs):
     return hashlib.sha256(re.sub("On no trip or drive: .*\n", "", "".join(outputs)).encode()).hexdigest()[:16]
 
 
+# Nothing takes time on these but driving and the river. The digests are of the summary and "The day".
 for make, how_many, digest in [
     (days.planted_day, 20, "39915858c502c8f0"),
     (days.ordinary_day, 4, "920250f59de03791"),
@@ -56,6 +61,7 @@ for make, how_many, digest in [
         plans = [run(spelled(day), effort=1).stdout.split("== Staff ==")[0] for day in first_days(how_many, lambda seed: make(seed, 3))]
         assert digest_of(plans) == digest, f"{make.__name__} has other plans"
 
+# These are of all the output, the messages and the exit code.
 for kind, chosen, digest in [
     ("odd", first_days(12, days.odd_day), "ccc6142959f190b2"),
     ("timed planted", first_days(12, lambda seed: days.timed_planted_day(seed, 2)), "c5c3c96909d79abb"),

@@ -5,7 +5,7 @@ from itertools import combinations
 
 sys.dont_write_bytecode = True
 import days
-from program import plan
+from program import plan, plan_as_well_as_known
 from replay import minutes
 
 
@@ -33,10 +33,8 @@ for make in [days.airport_day, days.airport_groups_day]:
         outcome, best = plan(label, day, effort=10), least_price(day, day["guests"], minutes(day["starts"]))
         assert price(outcome.lost(), outcome.driving) == best, f"{label}: {outcome.delays} and {outcome.driving} min of driving don't cost {best}"
 
-# No guest need lose a minute on these, and one may lose a minute only to save four minutes of driving.
+# No guest need lose a minute on these.
 for trips in [2, 3]:
     for seed in range(4):
         label = f"punctual day {seed} of {trips} trips with transfers"
-        day, known_driving = days.punctual_day(seed, trips, transfers=5)
-        outcome = plan(label, day, effort=1)
-        assert 4 * outcome.lost() + outcome.driving <= known_driving, f"{label}: {outcome.lost()} min lost, {outcome.driving} driven"
+        plan_as_well_as_known(label, *days.punctual_day(seed, trips, transfers=5))
