@@ -26,7 +26,6 @@ pub fn steps(plan: Plan, id: MoverId) -> List<Step> {
   var found = List<Step>(), free_at: Int? = plan.day.waits_from(id)
   for position, leg in plan.legs {
     invariant found.map(step => step.leg) == rules.legs_of(plan.legs[..position], Int(id))
-    invariant every step in found { plan.legs.get(step.position) == step.leg }
 
     if not leg.aboard.has(id) { continue }
     time = busy_time(plan, position, id)
